@@ -1,0 +1,72 @@
+// What the analyst chooses: the shape of the pieces, and the knots between them.
+
+pub const max_knots = 12
+
+pub table Shape | degree: Size | label: Str {
+  straight      | 1            | "Straight"
+  quadratic     | 2            | "Quadratic"
+  cubic         | 3            | "Cubic"
+}
+
+// The pieces on either side of a knot always meet. At a smooth knot their slopes agree too, and so
+// does their curvature if they're cubic.
+pub table Joint | label: Str {
+  sharp         | "Sharp"
+  smooth        | "Smooth"
+}
+
+// A knot keeps its id, and so its letter, when it's dragged past another.
+pub type KnotId = Int where 0 <= it < max_knots
+
+pub data Knot { key id: KnotId, x: F64, joint: Joint = :sharp }
+
+pub fn Knot.letter(self) -> Text { "{Char(u8(65 + @id))}" }
+
+// The knots run from left to right. Any that didn't would leave an empty piece, which is refused.
+pub data Model { shape: Shape, knots: List<Knot> = [] }
+
+// The stretch of x that one piece covers. The first and last pieces each have an open end.
+pub data Stretch { from: F64?, to: F64? }
+
+// A point that's exactly on a knot belongs to the piece on its right.
+pub fn Stretch.holds(self, x: F64) -> Bool {
+  if @from is some(from) and x < from { return false }
+  if @to is some(to) and x >= to { return false }
+  true
+}
+
+pub fn Model.stretch(self, piece: Int) -> Stretch {
+  require 0 <= piece <= @knots.size
+
+  Stretch { from: @knots.get(piece - 1)?.x, to: @knots.get(piece)?.x }
+}
+
+pub fn Model.knot(self, id: KnotId) -> Knot? { @knots.first_where(knot => knot.id == id) }
+
+// Two straight pieces with the same slope would be one line, so they can only meet at a corner. The
+// knot remembers its own choice for when the pieces are curved again.
+pub fn Model.joint_at(self, knot: Knot) -> Joint {
+  if @shape == :straight { :sharp } else { knot.joint }
+}
+
+pub fn Model.unused_id(self) -> KnotId? {
+  for id in 0..max_knots {
+    if @knot(id) is none { return id }
+  }
+
+  none
+}
+
+pub fn Model.without(self, id: KnotId) -> Model {
+  claim result.shape == @shape
+  claim identical(result.knots, @knots.filter(knot => knot.id != id))
+
+  Model { shape: @shape, knots: @knots.filter(knot => knot.id != id) }
+}
+
+// Adds the knot, in place of any that has its id.
+pub fn Model.placing(self, knot: Knot) -> Model {
+  var model = @without(knot.id)
+  model.knots.insert(model.knots.count(other => other.x < knot.x), knot)
+  model
+}
