@@ -1,0 +1,40 @@
+import ./model { Joint, Knot }
+import ./reference { points_of, predict, scatter }
+
+const one_corner = Model { shape: :straight, knots: [Knot { id: 0, x: 2.0 }] }
+
+test "the fit matches the textbook's" (seed: u16, shape: Shape, left: Joint, right: Joint?) {
+  var model = Model { shape, knots: [Knot { id: 0, x: -0.3, joint: left }] }
+  if right is some(joint) { model = model.placing(Knot { id: 1, x: 0.45, joint }) }
+  points = scatter(seed)
+  curve = fit(points, model)
+  for x in [-1.1, -0.7, -0.3, 0.0, 0.44, 0.46, 0.9, 1.1] {
+    expect curve.at(x).is_near(predict(points, model, x), 1e-6)
+  }
+}
+
+test "timestamps and huge ys lose nothing that matters" (seed: u16, shape: Shape, joint: Joint) {
+  points = scatter(seed)
+  near = fit(points, Model { shape, knots: [Knot { id: 0, x: 0.0, joint }] })
+  moved = points.map(point => Point { x: 1.7e12 + point.x * 1e6, y: 1e9 + point.y })
+  far = fit(moved, Model { shape, knots: [Knot { id: 0, x: 1.7e12, joint }] })
+  for i, point in points {
+    expect (far.at(moved[i].x) - 1e9).is_near(near.at(point.x), 1e-5)
+  }
+}
+
+test "two points on each side are just enough for straight pieces" {
+  curve = fit(points_of([(0.0, 4.0), (1.0, 2.0), (2.0, 0.0), (3.0, 5.0)]), one_corner)
+  expect [0.5, 2.0, 4.0].map(x => curve.at(x).round_to(9)) == [3.0, 0.0, 10.0]
+}
+
+test "points that share an x count once" {
+  points = points_of([(0.0, 4.0), (1.0, 2.0), (3.0, 0.0), (3.0, 5.0), (3.0, 6.0)])
+  expect fit(points, one_corner) fails :too_few_points(Stretch { from: some(_), to: none }, _)
+}
+
+test "no points, knots on top of each other and knots out of order are all refused" {
+  expect fit([], Model { shape: :straight }) fails :too_few_points(_, _)
+  knots: List<Knot> = [Knot { id: 0, x: 0.2 }, Knot { id: 1, x: each(0.2, -0.2, 7.0) }]
+  expect fit(scatter(1), Model { shape: :straight, knots }) fails :too_few_points(_, _)
+}
