@@ -1,0 +1,39 @@
+import random
+import ./curve { Point }
+
+pub const fold_count = 5
+
+pub type Fold = Int where 0 <= it < fold_count
+
+// A row carries its one fold with it, so it can't be in two or in none.
+pub data Row { point: Point, fold: Fold }
+
+// Deals the points into folds from left to right, in a fresh order for every five. So each fold is
+// spread along the whole line, and withholding one never leaves a wide gap.
+pub fn deal(points: [Point], seed: Int) -> List<Row> {
+  claim result.size == points.size
+  claim every i in 0..points.size { identical(result[i].point, points[i]) }
+
+  folds = draw_folds(points, seed)
+  List.filled_by(points.size, i => Row { point: points[i], fold: folds[i] })
+}
+
+fn draw_folds(points: [Point], seed: Int) -> List<Fold> {
+  var rng = random.new(seed)
+  var hand: List<Fold> = List.filled_by(fold_count, fold => fold)
+  var folds: List<Fold> = List.filled(points.size, 0)
+  from_left = List.filled_by(points.size, i => i).sorted_by(i => (points[i].x, points[i].y))
+  for rank, i in from_left {
+    if rank % fold_count == 0 { rng.shuffle(edit hand) }
+    folds[i] = hand[rank % fold_count]
+  }
+
+  folds
+}
+
+// The points that are left to fit while one fold is withheld.
+pub fn kept(rows: [Row], withheld: Int) -> List<Point> {
+  claim identical(result, rows.filter(row => row.fold != withheld).map(row => row.point))
+
+  rows.filter(row => row.fold != withheld).map(row => row.point)
+}
