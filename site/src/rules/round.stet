@@ -3,6 +3,7 @@ import ./curve { Curve }
 import ./fit { Refusal, fit }
 import ./model { Model }
 import ./split { Row, fold_count, kept }
+import ./support { determines }
 
 pub data Round {
   // For each fold, the line that was fitted without it.
@@ -25,10 +26,14 @@ pub spec fn is_fair(round: Round, rows: [Row], model: Model) -> Bool {
 
 pub fn cross_validate(rows: [Row], model: Model) -> Round fails Refusal {
   claim if succeeds { is_fair(result, rows, model) }
+  claim if succeeds {
+    every fold in 0..fold_count { determines(kept(rows, fold), model) }
+  }
 
   var curves = List<Curve>()
   for fold in 0..fold_count { curves.push(fit(kept(rows, fold), model)) }
   errors = rows.map(row => row.point.y - curves[row.fold].at(row.point.x))
+  if not root_mean_square(errors).is_finite() { fail :overflow }
   Round { curves, errors }
 }
 

@@ -1,0 +1,75 @@
+// Judges a knot by comparing two rounds on the same split, one with it and one without.
+import ./model { Knot }
+import ./round { Round, root_mean_square }
+import ./split { Row, fold_count }
+
+pub table Verdict | label: Str {
+  useful          | "Useful"
+  unclear         | "Too close to call"
+  useless         | "Not earned"
+}
+
+pub data Score {
+  knot: Knot,
+  error_with: F64,
+  error_without: F64,
+  verdict: Verdict,
+  // For each fold, whether the knot lowered the error on that fold's rows.
+  helps_fold: List<Bool>,
+}
+
+pub fn judge(knot: Knot, rows: [Row], with_knot: Round, without: Round) -> Score {
+  claim identical(result.knot, knot)
+  claim identical(result.error_with, with_knot.error())
+  claim identical(result.error_without, without.error())
+  claim if result.verdict != :useless { with_knot.error() < without.error() }
+
+  noise = rounding_noise(rows)
+  (error_with, error_without) = (with_knot.error(), without.error())
+  verdict =
+    verdict_for(is_lower(error_with, error_without, noise), beats_chance(with_knot, without))
+  helps_fold = List.filled_by(fold_count, fold => {
+    is_lower(fold_error(rows, with_knot, fold), fold_error(rows, without, fold), noise)
+  })
+
+  Score { knot, error_with, error_without, verdict, helps_fold }
+}
+
+table verdict_for(lowers_error: Bool, is_beyond_chance: Bool) -> Verdict {
+  true  | true  => :useful
+  true  | false => :unclear
+  false | _     => :useless
+}
+
+pub fn is_lower(error: F64, other: F64, noise: F64) -> Bool {
+  error < other and other - error > noise
+}
+
+// On data that a line fits exactly, every error is rounding, and a knot mustn't get credit for
+// that.
+pub fn rounding_noise(rows: [Row]) -> F64 {
+  ys = rows.map(row => row.point.y)
+  (low, high) = (ys.min() else 0.0, ys.max() else 0.0)
+  (high - low) * 1e-9 + max(low.abs(), high.abs()) * 1e-14
+}
+
+// Whether the mean gain in squared error, row by row, is more than its own standard error.
+fn beats_chance(with_knot: Round, without: Round) -> Bool {
+  gains = List.filled_by(without.errors.size, i => {
+    without.errors[i].powi(2) - with_knot.errors[i].powi(2)
+  })
+
+  count = F64(gains.size)
+  mean = gains.sum() / count
+  mean > root_mean_square(gains.map(gain => gain - mean)) / (count - 1.0).sqrt()
+}
+
+// The withheld error on one fold's rows.
+pub fn fold_error(rows: [Row], round: Round, fold: Int) -> F64 {
+  var errors = List<F64>()
+  for i, row in rows {
+    if row.fold == fold { errors.push(round.errors[i]) }
+  }
+
+  root_mean_square(errors)
+}

@@ -1,0 +1,61 @@
+import ./curve { Curve }
+import ./fit { Refusal, fit }
+import ./model { Model }
+import ./round { Round, cross_validate, is_fair }
+import ./score { Score, judge }
+import ./split { Row, fold_count, kept }
+import ./support { determines }
+
+// A model that has been fitted to some rows and scored on them. Everything that the page shows
+// comes from one of these, and only this file can make or change one.
+pub type Study {
+  pub readonly rows: List<Row>,
+  pub readonly model: Model,
+  // The line that's fitted to all the rows.
+  pub readonly curve: Curve,
+  pub readonly round: Round,
+  // One for each knot, from left to right.
+  pub readonly scores: List<Score>,
+}
+  // Every row is withheld exactly once.
+  claim is_fair(@round, @rows, @model)
+  // Every piece has enough points, whichever fold is withheld.
+  claim every fold in 0..fold_count { determines(kept(@rows, fold), @model) }
+  // A knot is called useful only if taking it away would raise the withheld error.
+  claim @scores.size == @model.knots.size
+  claim every i, score in @scores {
+    identical(score.knot, @model.knots[i]) and is_honest(score, @rows, @model, @round)
+  }
+
+spec fn is_honest(score: Score, rows: [Row], model: Model, round: Round) -> Bool {
+  if score.verdict == :useful
+      and cross_validate(rows, model.without(score.knot.id)) returns without {
+    round.error() < without.error()
+  }
+}
+
+pub fn Study.new(take rows: List<Row>, take model: Model) -> Study fails Refusal {
+  claim if succeeds {
+    identical(result.rows, rows) and identical(result.model, model)
+  }
+
+  curve = fit(rows.map(row => row.point), model)
+  round = cross_validate(rows, model)
+  var scores = List<Score>()
+  for knot in model.knots {
+    scores.push(judge(knot, rows, round, cross_validate(rows, model.without(knot.id))))
+  }
+
+  Study { rows, model, curve, round, scores }
+}
+
+pub fn Study.refit(edit self, model: Model) fails Refusal {
+  // The split stays fixed, whatever is done to the knots.
+  claim identical(@rows, old @rows)
+  claim if succeeds { identical(@model, model) } else { identical(self, old self) }
+
+  self = Study(copy @rows, model)
+}
+
+// How far each row is above the line that's fitted to them all.
+pub fn Study.residuals(self) -> List<F64> { @rows.map(row => row.point.y - @curve.at(row.point.x)) }

@@ -1,0 +1,46 @@
+import random
+import ./curve { Point }
+import ./model { Joint, Knot, Shape }
+import ./reference { scatter }
+import ./split { deal }
+
+fn corners_at(xs: [F64]) -> Model {
+  Model { shape: :straight, knots: List.filled_by(xs.size, id => Knot { id, x: xs[id] }) }
+}
+
+fn noisy_rows(seed: Int, noise: F64, trend: fn(F64) -> F64) -> List<Row> {
+  var rng = random.new(seed)
+  deal(List.filled_by(60, x => Point { x: F64(x), y: trend(F64(x)) + noise * rng.normal() }), seed)
+}
+
+test "a real corner is useful" (seed: u16) {
+  rows = noisy_rows(seed, 1.0, x => (x - 20.0).abs())
+  expect Study(rows, corners_at([20.0])).scores[0].verdict == :useful
+}
+
+test "each knot is judged with the others left in place" {
+  study = Study(noisy_rows(1, 0.0, x => (x - 20.0).abs()), corners_at([20.0, 26.0]))
+  expect study.scores.map(score => score.verdict) == [:useful, :useless]
+}
+
+test "no knot helps an exact line" (seed: u16, shape: Shape, joint: Joint, slope: i8, level: i32) {
+  rows = noisy_rows(seed, 0.0, x => F64(level) + F64(slope) * x / 7.0)
+  study = Study(rows, Model { shape, knots: [Knot { id: 0, x: 21.5, joint }] })
+  expect study.scores[0].verdict == :useless
+}
+
+test "a knot in pure noise is called useful in under one data set in twenty" {
+  verdicts = List.filled_by(200, seed => {
+    Study(noisy_rows(seed, 1.0, x => x), corners_at([30.0])).scores[0].verdict
+  })
+
+  expect verdicts.count(verdict => verdict == :useful) < 10
+}
+
+test "a refit keeps the split, and a refusal keeps everything" {
+  rows = deal(scatter(3), 3)
+  var study = Study(rows, corners_at([0.0]))
+  study.refit(corners_at([0.3]))
+  expect study.refit(corners_at([0.99])) fails :too_few_points(_, _)
+  expect study == Study(rows, corners_at([0.3]))
+}
