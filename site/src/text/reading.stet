@@ -1,0 +1,66 @@
+// Turns pasted text into points, and accounts for every line that it can't use.
+import ../rules/curve { Point }
+import ./notation { Comma, Notation, guess }
+
+// Scoring takes fourth powers of the errors, which would overflow not far beyond this.
+const largest_number = 1e60
+
+pub data Dataset { x_name: Text = "x", y_name: Text = "y", points: List<Point> = [] }
+pub data Skipped { key line: Size, reason: Text }
+
+pub data Reading {
+  dataset: Dataset = Dataset {},
+  skipped: List<Skipped> = [],
+  // How the commas inside numbers were read, if there were any.
+  comma: Comma? = none,
+}
+
+type Unreadable { reason: Text }
+
+pub fn read_pairs(text: Str) -> Reading {
+  tidied = text.replace("\u{feff}", "").replace("\r\n", "\n").replace("\r", "\n")
+  lines = tidied.lines()
+  style = guess(lines)
+  var found = Reading {}, is_first = true
+  for index, line in lines {
+    cells = style.cells(line)
+    if cells.all(cell => cell.is_empty()) { continue }
+    if replace(edit is_first, false) and is_header(cells) {
+      found.dataset = Dataset { x_name: cells[0], y_name: cells[1] }
+      continue
+    }
+
+    point = read_point(cells, style) catch problem {
+      found.skipped.push(Skipped { line: index + 1, reason: problem.reason })
+      continue
+    }
+
+    found.dataset.points.push(point)
+    if cells.any(cell => cell.has(',')) { found.comma = style.comma }
+  }
+
+  found
+}
+
+// A first row that's only damaged, such as "3, n/a", has to be reported and not taken for names.
+fn is_header(cells: [Text]) -> Bool {
+  cells.size == 2 and cells.all(cell => not cell.is_empty() and not starts_like_number(cell))
+}
+
+fn starts_like_number(cell: Str) -> Bool {
+  cell[0].is_digit() or ["-", "−", "+", "."].any(sign => cell.starts_with(sign))
+}
+
+fn read_point(cells: [Text], style: Notation) -> Point {
+  [x, y] = cells
+    else fail Unreadable { reason: "it has {cells.size.with_noun("value", "values")}, not two" }
+  Point { x: read_number(x, style), y: read_number(y, style) }
+}
+
+fn read_number(cell: Str, style: Notation) -> F64 {
+  if cell.is_empty() { fail Unreadable { reason: "a value is missing" } }
+  number = style.number(cell)
+    else fail Unreadable { reason: "“{cell.first_bytes(24)}” isn't a number" }
+  if number.abs() > largest_number { fail Unreadable { reason: "a number is too large" } }
+  number
+}

@@ -1,0 +1,50 @@
+fn pairs_in(text: Str) -> List<(F64, F64)> {
+  read_pairs(text).dataset.points.map(point => (point.x, point.y))
+}
+
+test "any pairs read back, however they're separated" (pairs: List<(i32, i32)>) {
+  between = each("\t", ",", ", ", ";", " ", "   ")
+  ending = each("\n", "\r\n", "\r")
+  numbers = pairs.map(((x, y)) => (F64(x) / 1000.0, F64(y) / 8.0))
+  text = numbers.map(((x, y)) => "{x}{between}{y}").join(ending)
+  expect pairs_in(text) == numbers
+}
+
+test "commas inside numbers" {
+  expect pairs_in("1\t1,200\n2\t12,300.5") == [(1.0, 1200.0), (2.0, 12300.5)]
+  expect pairs_in("1\t1,200\n2\t1,25") == [(1.0, 1.2), (2.0, 1.25)]
+  expect pairs_in("1\t0,125") == [(1.0, 0.125)]
+  expect pairs_in("1;1,200\n2;1.300,5") == [(1.0, 1.2), (2.0, 1300.5)]
+  expect pairs_in("1,\"1,200\"") == [(1.0, 1200.0)]
+  expect pairs_in("1,200") == [(1.0, 200.0)]
+  expect read_pairs("1\t1,200").comma == :thousands
+  expect read_pairs("1,200").comma is none
+}
+
+test "signs, exponents and padding" {
+  expect pairs_in("−1.5e3,+2,,\n,,,\n.5,3.,,") == [(-1500.0, 2.0), (0.5, 3.0)]
+}
+
+test "a first line of words names the axes" {
+  found = read_pairs("\u{feff}\nWeek no.,Sales (€)\n1,2")
+  expect found.dataset.x_name == "Week no." and found.dataset.y_name == "Sales (€)"
+  expect found.skipped == []
+}
+
+test "each line that's left out is reported by its number" {
+  found = read_pairs("3,n/a\n1,2\n\n4\n5,6,7\n8,\n9,NaN\n1e99,1\n2024-01-05,3\n2,3")
+  expect found.dataset.points.size == 2
+  expect found.skipped.map(skipped => "{skipped.line}: {skipped.reason}") == [
+    "1: “n/a” isn't a number",
+    "4: it has 1 value, not two",
+    "5: it has 3 values, not two",
+    "6: a value is missing",
+    "7: “NaN” isn't a number",
+    "8: a number is too large",
+    "9: “2024-01-05” isn't a number",
+  ]
+}
+
+test "no text makes it panic" (text: Text) {
+  expect read_pairs(text).dataset.points.all(point => point.x.is_finite() and point.y.is_finite())
+}
