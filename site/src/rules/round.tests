@@ -1,4 +1,3 @@
-import ./curve { Point }
 import ./model { Joint, Knot, Shape }
 import ./reference { points_of, predict, scatter }
 import ./split { deal }

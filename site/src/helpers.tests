@@ -1,0 +1,35 @@
+// These read the charts as a person does, by the labels on their axes.
+import test_tabs { BrowserTab, css }
+import ./chart/scale { Scale }
+import ./rules/curve { Point }
+
+pub fn number(text: Str) -> F64 {
+  text.replace("−", "-").replace(",", "").to_float() else panic("that isn't a number")
+}
+
+fn axis(tab: BrowserTab, labels: Str, attribute: Str) -> Scale {
+  texts = tab.texts(css(labels))
+  ends = [texts[0], texts[texts.size - 1]]
+  pixels = ends.map(label => number(tab.attribute(css(labels, text: label), attribute) else ""))
+  Scale { low: number(ends[0]), high: number(ends[1]), start: pixels[0], end: pixels[1] }
+}
+
+pub fn x_axis(tab: BrowserTab) -> Scale { axis(tab, "#trend .x-axis text", "x") }
+
+pub fn y_axis(tab: BrowserTab, plot: Str) -> Scale { axis(tab, "{plot} .y-axis text", "y") }
+
+// The points that a path goes through, in the data's units.
+pub fn drawn(tab: BrowserTab, plot: Str, path: Str) -> List<Point> {
+  (across, up) = (x_axis(tab), y_axis(tab, plot))
+  steps = (tab.attribute(css("{plot} {path}"), "d") else "").replace("L", "M").replace("h0", "")
+  steps.split('M').list()[1..].map(step => {
+    (x, y) = step.cut(' ')
+    Point { x: across.value(number(x)), y: up.value(number(y else "")) }
+  })
+}
+
+pub fn are_near(points: [Point], wanted: [Point], tolerance: F64) -> Bool {
+  points.size == wanted.size and List.filled_by(points.size, i => i).all(i => {
+    points[i].x.is_near(wanted[i].x, tolerance) and points[i].y.is_near(wanted[i].y, tolerance)
+  })
+}
