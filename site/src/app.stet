@@ -1,13 +1,20 @@
+import uploads
 import ./chart/charts { Charts }
+import ./panels/data_dialog { DataDialog }
+import ./panels/masthead { Masthead }
 
 view Page() {
-  <main>
-    <header class="masthead">
-      <hgroup>
-        <h1>"Trend Line With Knots"</h1>
-        <p>"Bend a line through your data, and let withheld points say which bends are earned."</p>
-      </hgroup>
-    </header>
-    <section class="panel workbench" aria-label="Charts"><Charts/></section>
-  </main>
+  <div
+    on.paste={
+      if not event.in_text_field and not event.text.is_blank() { data_dialog.show_text(event.text) }
+    }
+  >
+    <uploads.DropZone on.files={data_dialog.show_file(value)}>
+      <main>
+        <Masthead/>
+        <section class="panel workbench" aria-label="Charts"><Charts/></section>
+      </main>
+      <DataDialog/>
+    </uploads.DropZone>
+  </div>
 }

@@ -1,5 +1,5 @@
 // These read the charts as a person does, by the labels on their axes.
-import test_tabs { BrowserTab, css }
+import test_tabs { BrowserTab, css, open_tab }
 import ./chart/scale { Scale }
 import ./rules/curve { Point }
 
@@ -32,4 +32,21 @@ pub fn are_near(points: [Point], wanted: [Point], tolerance: F64) -> Bool {
   points.size == wanted.size and List.filled_by(points.size, i => i).all(i => {
     points[i].x.is_near(wanted[i].x, tolerance) and points[i].y.is_near(wanted[i].y, tolerance)
   })
+}
+
+// From x = 0 to 40, this falls by 2 until x = 20 and then rises by 1, with no noise.
+pub fn valley() -> List<Point> {
+  List.filled_by(41, x => Point { x: F64(x), y: F64(if x < 20 { 50 - 2 * x } else { x - 10 }) })
+}
+
+pub fn noisy_valley() -> List<Point> {
+  valley()
+    .map(point => Point { ..point, y: point.y + (point.x * point.x * 7.0).floor_mod(11.0) - 4.0 })
+}
+
+pub fn open_with(points: [Point]) -> BrowserTab {
+  tab = open_tab("/")
+  tab.paste(css("h1"), points.map(point => "{point.x}\t{point.y}").join("\n"))
+  tab.click("Use this data")
+  tab
 }

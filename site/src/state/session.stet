@@ -1,9 +1,15 @@
 // The study that's on the page.
 import ../rules/study { Study }
 import ./examples { Example }
+import ./setup { Setup }
 
-var setup = Example.sign_ups.setup()
-pub var study: Study = @setup.study() catch _ { panic("the first example was refused") }
+var current = Example.sign_ups.setup()
+pub var study: Study = @current.study() catch _ { panic("the first example was refused") }
 
-pub live dataset = @setup.dataset
-pub live story = @setup.story
+pub live dataset = @current.dataset
+pub live story = @current.story
+
+pub fn open(next: Setup) {
+  @study = next.study() catch _ { return }
+  @current = next
+}

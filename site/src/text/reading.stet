@@ -1,4 +1,5 @@
 // Turns pasted text into points, and accounts for every line that it can't use.
+import csv
 import ../rules/curve { Point }
 import ./notation { Comma, Notation, guess }
 
@@ -63,4 +64,11 @@ fn read_number(cell: Str, style: Notation) -> F64 {
     else fail Unreadable { reason: "“{cell.first_bytes(24)}” isn't a number" }
   if number.abs() > largest_number { fail Unreadable { reason: "a number is too large" } }
   number
+}
+
+pub fn Dataset.to_text(self) -> Text {
+  var writer = csv.Writer.for_programs(',', line_ending: :lf)
+  writer.write_row([@x_name, @y_name])
+  for point in @points { writer.write_row(["{point.x}", "{point.y}"]) }
+  writer.take_text()
 }

@@ -48,3 +48,8 @@ test "each line that's left out is reported by its number" {
 test "no text makes it panic" (text: Text) {
   expect read_pairs(text).dataset.points.all(point => point.x.is_finite() and point.y.is_finite())
 }
+
+test "a dataset reads back from its own text" {
+  dataset = read_pairs("Day, local\tSize (\")\n1,5\t1e-9\n-2\t0,1").dataset
+  expect dataset.points.size == 2 and read_pairs(dataset.to_text()).dataset == dataset
+}

@@ -1,0 +1,131 @@
+import uploads
+import extra/code_view
+import widgets/dialog
+import ../rules/model { Model }
+import ../state/session
+import ../state/setup { Setup }
+import ../text/numbers { exact }
+import ../text/reading { Reading, read_pairs }
+import ../text/refusals { explain }
+
+const most_lines_listed = 4
+
+var is_open = false
+
+// This outlasts the dialog, so a stray click outside it loses nothing.
+var draft = ""
+var keeps_knots = false
+var is_file_unreadable = false
+
+pub fn show() { @is_open = true }
+
+pub fn show_text(text: Str) {
+  (@draft, @keeps_knots, @is_file_unreadable) = (text, false, false)
+  show()
+}
+
+pub action show_file(files: List<File>) {
+  restart if running
+
+  file = files.first() else return
+  show()
+  if await Files.read_text(file) is some(text) {
+    show_text(text)
+  } else {
+    @is_file_unreadable = true
+  }
+}
+
+fn edit_current() {
+  show_text(session.dataset.to_text())
+  @keeps_knots = true
+}
+
+fn problem_with(setup: Setup) -> Text? {
+  if setup.dataset.points.is_empty() { return "No pairs were found. Each line needs two numbers." }
+  _ = setup.study() catch refusal { return explain(refusal) }
+  none
+}
+
+pub view DataDialog() {
+  if @is_open {
+    <dialog.Dialog class="data-dialog" aria-label="Your data" on.close={@is_open = false}>
+      <DataForm/>
+    </dialog.Dialog>
+  }
+}
+
+view DataForm() {
+  live reading = read_pairs(@draft)
+  live model = if @keeps_knots { session.study.model } else { Model { shape: :straight } }
+  live setup = Setup { dataset: Frozen.of(@reading.dataset), model: @model }
+  live problem = problem_with(@setup)
+
+  fn accept() {
+    session.open(@setup)
+    (@draft, @keeps_knots, @is_file_unreadable, @is_open) = ("", false, false, false)
+  }
+
+  <form on.submit={accept()}>
+    <h2>"Your data"</h2>
+    <p class="muted">
+      "Paste two columns, x and then y. A first line of words names the axes. Nothing leaves this browser."
+    </p>
+    <code_view.CodeField aria-label="Pairs of numbers" autofocus value={edit @draft}/>
+    <div class="row">
+      <uploads.FileButton
+        class="small"
+        accept=".csv,.tsv,.txt"
+        multiple={false}
+        on.files={show_file(value)}
+      >
+        "Open a file"
+      </uploads.FileButton>
+      <button
+        type="button"
+        class="small"
+        disabled={not @draft.is_blank()}
+        on.click={edit_current()}
+      >
+        "Edit the current data"
+      </button>
+      <label class="end">
+        <input type="checkbox" checked={edit @keeps_knots}/>"Keep the knots"
+      </label>
+    </div>
+    <div class="findings" role="status">
+      if @is_file_unreadable {
+        <p class="danger">"That file isn't UTF-8 text. Paste its cells instead."</p>
+      }
+      <Findings reading={@reading}/>
+      if not @draft.is_blank() and @problem is some(problem) { <p class="danger">{problem}</p> }
+    </div>
+    <footer>
+      <button type="button" on.click={@is_open = false}>"Cancel"</button>
+      <button class="primary" disabled={@problem is not none}>"Use this data"</button>
+    </footer>
+  </form>
+}
+
+fn range_of(values: [F64]) -> Text {
+  "{exact(values.min() else 0.0)} to {exact(values.max() else 0.0)}"
+}
+
+view Findings(reading: Reading) {
+  (dataset, skipped) = (reading.dataset, reading.skipped)
+
+  if not dataset.points.is_empty() {
+    <p>
+      <b>"{dataset.points.size.with_noun("row", "rows")}: "</b>
+      "{dataset.x_name} from {range_of(dataset.points.map(point => point.x))}, "
+      "{dataset.y_name} from {range_of(dataset.points.map(point => point.y))}."
+    </p>
+  }
+  if reading.comma is some(comma) { <p>"Commas inside numbers are read as {comma.meaning}."</p> }
+  for line in skipped[..min(skipped.size, most_lines_listed)] {
+    <p class="warning">"Line {line.line} will be left out: {line.reason}."</p>
+  }
+  if skipped.size > most_lines_listed {
+    <p class="warning">"In all, {skipped.size.with_commas()} lines will be left out."</p>
+  }
+}

@@ -1,0 +1,53 @@
+import test_tabs { css, open_tab }
+import ../helpers { are_near, drawn, open_with, valley }
+
+with test_tabs
+
+test "pairs that are pasted anywhere on the page get drawn" {
+  expect are_near(drawn(open_with(valley()), "#trend", ".dots"), valley(), 0.05)
+}
+
+test "the dialog says what it read, and what it will leave out" {
+  tab = open_tab("/")
+  tab.click("Paste data")
+  expect tab.is_disabled("Use this data")
+  tab.paste("Pairs of numbers", "Year\tSales\n2003\t1,200\n2001\tn/a\n2002\t15,000\n2004\t900")
+  expect tab.texts(css(".findings p")) == [
+    "3 rows: Year from 2002 to 2004, Sales from 900 to 15,000.",
+    "Commas inside numbers are read as thousands separators.",
+    "Line 3 will be left out: “n/a” isn't a number.",
+  ]
+  tab.click("Use this data")
+  expect tab.has_text(css("figcaption"), "Sales against Year")
+}
+
+test "too little data is refused, and the draft survives closing the dialog" {
+  tab = open_tab("/")
+  tab.paste(css("h1"), "1,2\n3,4")
+  expect tab.has_text(css(".findings"), "Too few points. A straight piece needs 2")
+  expect tab.is_disabled("Use this data")
+  tab.click("Cancel")
+  expect drawn(tab, "#trend", ".dots").size == 100
+  tab.click("Paste data")
+  expect tab.value("Pairs of numbers") == "1,2\n3,4"
+}
+
+test "a dropped file is read, and can be edited later" {
+  tab = open_tab("/")
+  tab.add_file("sheet.xlsx", "application/zip", [0xff, 0xfe, 0x00])
+  tab.add_file("pairs.csv", "text/csv", "a;b\n1;2,5\n2;3\n3;7".bytes)
+  tab.drop_files(css("h1"), ["sheet.xlsx"])
+  expect tab.has_text(css(".findings"), "That file isn't UTF-8 text.")
+  tab.drop_files(css("dialog h2"), ["pairs.csv"])
+  tab.click("Use this data")
+  tab.click("Paste data")
+  tab.click("Edit the current data")
+  expect tab.value("Pairs of numbers") == "a,b\n1,2.5\n2,3\n3,7\n"
+}
+
+test "an example opens from the menu" {
+  tab = open_tab("/")
+  tab.click("Examples")
+  tab.click("A sunflower's growth")
+  expect tab.has_text(css("figcaption"), "Height (cm) against Day")
+}

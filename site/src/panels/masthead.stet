@@ -1,0 +1,25 @@
+import icons { Icon }
+import widgets/menus
+import ../state/examples { Example }
+import ../state/session
+import ./data_dialog
+
+pub view Masthead() {
+  <header class="masthead">
+    <hgroup>
+      <h1>"Trend Line With Knots"</h1>
+      <p>"Bend a line through your data, and let withheld points say which bends are earned."</p>
+    </hgroup>
+    <div class="row">
+      <menus.Menu>
+        view label() { "Examples" <Icon name={icons.chevron_down}/> }
+        for example in Example.all {
+          <menus.MenuItem on.click={session.open(example.setup())}>{example.label}</menus.MenuItem>
+        }
+      </menus.Menu>
+      <button class="primary" on.click={data_dialog.show()}>
+        <Icon name={icons.clipboard_paste}/>"Paste data"
+      </button>
+    </div>
+  </header>
+}

@@ -1,0 +1,22 @@
+import ../rules/fit { Refusal }
+import ../rules/model { Stretch }
+import ../rules/support { points_needed }
+import ./numbers { exact }
+
+pub fn explain(refusal: Refusal) -> Text {
+  match refusal {
+    :too_few_points(stretch, shape) =>
+      "Too few points{place(stretch)}. A {shape.name} piece needs {points_needed(shape)} "
+        + "with different x, even while a fold is withheld."
+    :overflow => "These numbers are too extreme to fit. Try other units."
+  }
+}
+
+fn place(stretch: Stretch) -> Text {
+  match (stretch.from, stretch.to) {
+    (some(from), some(to)) => " between {exact(from)} and {exact(to)}"
+    (some(from), none) => " from {exact(from)} on"
+    (none, some(to)) => " before {exact(to)}"
+    (none, none) => ""
+  }
+}
