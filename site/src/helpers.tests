@@ -2,6 +2,8 @@
 import test_tabs { BrowserTab, css, open_tab }
 import ./chart/scale { Scale }
 import ./rules/curve { Point }
+import ./rules/model { Knot, Model }
+import ./rules/reference { predict }
 
 pub fn number(text: Str) -> F64 {
   text.replace("−", "-").replace(",", "").to_float() else panic("that isn't a number")
@@ -50,3 +52,32 @@ pub fn open_with(points: [Point]) -> BrowserTab {
   tab.click("Use this data")
   tab
 }
+
+pub fn point_at_x(tab: BrowserTab, x: F64) {
+  tab.point_at(css("#trend"), x_axis(tab).pixel(x), 150.0)
+}
+
+pub fn add_knot(tab: BrowserTab, x: F64) {
+  point_at_x(tab, x)
+  tab.pointer_down()
+  tab.pointer_up()
+}
+
+// Drags a knot, and doesn't let go.
+pub fn hold(tab: BrowserTab, from: F64, to: F64) {
+  point_at_x(tab, from)
+  tab.pointer_down()
+  point_at_x(tab, to)
+}
+
+pub fn knot_x(tab: BrowserTab, letter: Str) -> F64 {
+  number(tab.attribute(css("[aria-label='Knot {letter}']"), "aria-valuenow") else "")
+}
+
+// Whether a line on the main chart is the textbook's fit of this model to these points.
+pub fn shows_fit(tab: BrowserTab, path: Str, points: [Point], model: Model) -> Bool {
+  line = drawn(tab, "#trend", path)
+  line.size > 1 and line.all(point => point.y.is_near(predict(points, model, point.x), 0.05))
+}
+
+pub fn corner_at(x: F64) -> Model { Model { shape: :straight, knots: [Knot { id: 0, x }] } }

@@ -12,3 +12,35 @@
 
 .dots { stroke: var(--dot); stroke-width: var(--dot-size); opacity: 0.6; }
 .trend { stroke: var(--chart-1); stroke-width: 3; }
+
+.blank { fill: transparent; cursor: copy; }
+.refused-piece { fill: var(--destructive); opacity: 0.18; pointer-events: none; }
+
+.notice {
+  padding: 0.3rem 0.6rem;
+  border-radius: 6px;
+  color: var(--muted-foreground);
+  font-size: 0.82rem;
+  text-align: center;
+}
+
+.notice.refused { background: var(--destructive-soft); color: var(--destructive); }
+
+/* A verdict has the same color wherever it shows. */
+.useful { --verdict: var(--success); }
+.unclear { --verdict: var(--warning); }
+.useless { --verdict: var(--destructive); }
+
+/* A finger that moves sideways drags a knot, and one that moves up or down still scrolls. */
+#trend { touch-action: pan-y pinch-zoom; }
+
+.guide { stroke: var(--verdict); stroke-dasharray: 2 3; }
+.knot { cursor: ew-resize; outline: none; }
+.knot .reach { fill: transparent; }
+.knot .bead { fill: var(--verdict); stroke: var(--card); stroke-width: 2; transition: fill 0.15s; }
+.knot text { font-size: 12px; font-weight: 700; text-anchor: middle; }
+.knot .letter { fill: var(--card); }
+.knot .place { fill: var(--verdict); stroke: var(--card); stroke-width: 5; paint-order: stroke; }
+.knot .halo { fill: var(--verdict); fill-opacity: 0; transition: fill-opacity 0.15s; }
+.knot:is(:hover, .selected) .halo { fill-opacity: 0.18; }
+.knot:focus-visible .halo { stroke: var(--ring); stroke-width: 2; }

@@ -1,5 +1,9 @@
+import ../rules/model { Stretch }
+import ../state/knots
 import ../state/session
+import ../text/refusals { explain }
 import ./axes { Grid, XAxis }
+import ./knot_handle { KnotHandle }
 import ./plane { Plane }
 import ./scale { Scale, covering }
 
@@ -7,6 +11,9 @@ pub view TrendPlot(x: Scale, width: F64) {
   live height = if width < 520.0 { 280.0 } else { 330.0 }
   live points = session.dataset.points
   live plane = Plane { x, y: covering(@points.map(point => point.y), 0.08, @height - 24.0, 6.0) }
+
+  // If a handle changed its place in the document as it passed another, it would lose the pointer.
+  live scores = session.study.scores.sorted_by(score => score.knot.id)
 
   <figure>
     <figcaption>
@@ -20,8 +27,35 @@ pub view TrendPlot(x: Scale, width: F64) {
     >
       <Grid plane={@plane} gap={40.0}/>
       <XAxis plane={@plane}/>
+      <rect
+        class="blank"
+        x={x.start}
+        width={x.end - x.start}
+        height={@plane.y.start}
+        on.click={knots.add_at(x.value(x.start + event.x))}
+      />
+      if session.refusal is some(:too_few_points(stretch, _)) {
+        <RefusedPiece stretch={stretch} plane={@plane}/>
+      }
       <path class="dots" d={@plane.dots(@points)}/>
       <path class="trend" d={@plane.trace(session.study.curve)}/>
+      for score in @scores key score.knot.id { <KnotHandle score={score} plane={@plane}/> }
     </svg>
+    <p class="notice" class.refused={session.refusal is not none} role="status">
+      if session.refusal is some(refusal) {
+        <b>"Refused. "</b>
+        {explain(refusal)}
+      } else {
+        "Drag a knot to move it, or click the chart to add one."
+      }
+    </p>
   </figure>
+}
+
+view RefusedPiece(stretch: Stretch, plane: Plane) {
+  (low, high) = (plane.x.low, plane.x.high)
+  left = plane.x.pixel((stretch.from else low).clamp(low, high))
+  right = plane.x.pixel((stretch.to else high).clamp(low, high))
+
+  <rect class="refused-piece" x={left} width={max(right - left, 2.0)} height={plane.y.start}/>
 }
