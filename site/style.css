@@ -1,6 +1,7 @@
 @import "stet/look";
 @import "./styles/layout.css";
 @import "./styles/charts.css";
+@import "./styles/scoreboard.css";
 @import "./styles/panels.css";
 
 @palette { color: #2b4c9b; gray: warm }

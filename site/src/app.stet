@@ -1,7 +1,8 @@
 import uploads
 import widgets/toasts
 import ./state/session
-import ./chart/charts { Charts }
+import ./panels/scoreboard { Scoreboard }
+import ./panels/workbench { Workbench }
 import ./panels/data_dialog { DataDialog }
 import ./panels/masthead { Masthead }
 
@@ -15,7 +16,10 @@ view Page() {
     <uploads.DropZone on.files={data_dialog.show_file(value)}>
       <main>
         <Masthead/>
-        <section class="panel workbench" aria-label="Charts"><Charts/></section>
+        <div class="desk">
+          <div class="column"><Workbench/></div>
+          <div class="column"><Scoreboard/></div>
+        </div>
       </main>
       <DataDialog/>
       <toasts.ToastList/>

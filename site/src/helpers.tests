@@ -4,6 +4,7 @@ import ./chart/scale { Scale }
 import ./rules/curve { Point }
 import ./rules/model { Knot, Model }
 import ./rules/reference { predict }
+import ./rules/split { deal }
 
 pub fn number(text: Str) -> F64 {
   text.replace("−", "-").replace(",", "").to_float() else panic("that isn't a number")
@@ -81,3 +82,20 @@ pub fn shows_fit(tab: BrowserTab, path: Str, points: [Point], model: Model) -> B
 }
 
 pub fn corner_at(x: F64) -> Model { Model { shape: :straight, knots: [Knot { id: 0, x }] } }
+
+// The textbook's withheld error for each row, on the split that the page starts with.
+pub fn withheld_errors(points: [Point], model: Model, shuffle: Int = 1) -> List<F64> {
+  rows = deal(points, shuffle)
+  rows.map(row => {
+    others = rows.filter(other => other.fold != row.fold).map(other => other.point)
+    row.point.y - predict(others, model, row.point.x)
+  })
+}
+
+pub fn fitting_errors(points: [Point], model: Model) -> List<F64> {
+  points.map(point => point.y - predict(points, model, point.x))
+}
+
+pub fn typical(errors: [F64]) -> F64 {
+  errors.sum(error => error.powi(2) / F64(errors.size)).sqrt()
+}

@@ -1,6 +1,6 @@
 #charts { --dot-size: 6.5px; display: grid; grid-template-columns: minmax(0, 1fr); gap: 0.5rem; }
 #charts.crowded { --dot-size: 3.5px; }
-#charts figure { margin: 0; }
+#charts figure { position: relative; margin: 0; }
 #charts figcaption { margin: 0; color: var(--muted-foreground); font-size: 0.82rem; overflow-wrap: anywhere; }
 #charts figcaption b { color: var(--foreground); font-weight: 600; }
 #charts figure > svg { display: block; width: 100%; user-select: none; }
@@ -16,15 +16,18 @@
 .blank { fill: transparent; cursor: copy; }
 .refused-piece { fill: var(--destructive); opacity: 0.18; pointer-events: none; }
 
+/* This lies over the chart, so that nothing moves under the pointer when it appears. */
 .notice {
+  position: absolute;
+  inset: -0.25rem 0 auto;
   padding: 0.3rem 0.6rem;
   border-radius: 6px;
-  color: var(--muted-foreground);
-  font-size: 0.82rem;
+  background: var(--destructive-soft);
+  color: var(--destructive);
+  font-size: 0.85rem;
   text-align: center;
+  pointer-events: none;
 }
-
-.notice.refused { background: var(--destructive-soft); color: var(--destructive); }
 
 /* A verdict has the same color wherever it shows. */
 .useful { --verdict: var(--success); }

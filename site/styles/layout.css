@@ -10,7 +10,8 @@ main {
 }
 
 h1 { font-size: 1.75rem; letter-spacing: -0.01em; }
-h2 { font-size: 1.2rem; }
+h2 { font-family: var(--font-heading); font-size: 1.3rem; }
+h2, h3, p { margin: 0; }
 
 .masthead, .bar {
   display: flex;
@@ -37,4 +38,14 @@ h2 { font-size: 1.2rem; }
   main { padding: 0.75rem 0.5rem 2rem; }
   .masthead { padding: 0 0.25rem; }
   .panel { padding: 0.75rem; }
+}
+
+.desk { display: grid; grid-template-columns: minmax(0, 1fr) 23rem; gap: 1rem; align-items: start; }
+.column { display: grid; grid-template-columns: minmax(0, 1fr); gap: 1rem; }
+
+/* In one column, the verdicts come straight after the charts. */
+@media (max-width: 60rem) {
+  .desk { grid-template-columns: minmax(0, 1fr); }
+  .column { display: contents; }
+  .column:first-child > :not(.workbench) { order: 1; }
 }

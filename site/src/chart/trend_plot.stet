@@ -15,9 +15,13 @@ pub view TrendPlot(x: Scale, width: F64) {
   // If a handle changed its place in the document as it passed another, it would lose the pointer.
   live scores = session.study.scores.sorted_by(score => score.knot.id)
 
+  // The browser rounds a click down to a whole pixel, so this takes that pixel's middle.
+  fn add_knot(click: PointerEvent) { knots.add_at(x.value(x.start + click.x + 0.5)) }
+
   <figure>
-    <figcaption>
-      <b>{session.dataset.y_name}</b>" against "<b>{session.dataset.x_name}</b>
+    <figcaption class="bar">
+      <span><b>{session.dataset.y_name}</b>" against "<b>{session.dataset.x_name}</b></span>
+      <span>"Drag a knot to move it, or click the chart to add one."</span>
     </figcaption>
     <svg
       id="trend"
@@ -32,7 +36,7 @@ pub view TrendPlot(x: Scale, width: F64) {
         x={x.start}
         width={x.end - x.start}
         height={@plane.y.start}
-        on.click={knots.add_at(x.value(x.start + event.x))}
+        on.click={add_knot(event)}
       />
       if session.refusal is some(:too_few_points(stretch, _)) {
         <RefusedPiece stretch={stretch} plane={@plane}/>
@@ -41,14 +45,11 @@ pub view TrendPlot(x: Scale, width: F64) {
       <path class="trend" d={@plane.trace(session.study.curve)}/>
       for score in @scores key score.knot.id { <KnotHandle score={score} plane={@plane}/> }
     </svg>
-    <p class="notice" class.refused={session.refusal is not none} role="status">
+    <div role="status">
       if session.refusal is some(refusal) {
-        <b>"Refused. "</b>
-        {explain(refusal)}
-      } else {
-        "Drag a knot to move it, or click the chart to add one."
+        <p class="notice"><b>"Refused. "</b>{explain(refusal)}</p>
       }
-    </p>
+    </div>
   </figure>
 }
 

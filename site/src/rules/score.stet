@@ -14,6 +14,7 @@ pub data Score {
   error_with: F64,
   error_without: F64,
   verdict: Verdict,
+  raises_error: Bool,
   // For each fold, whether the knot lowered the error on that fold's rows.
   helps_fold: List<Bool>,
 }
@@ -28,11 +29,12 @@ pub fn judge(knot: Knot, rows: [Row], with_knot: Round, without: Round) -> Score
   (error_with, error_without) = (with_knot.error(), without.error())
   verdict =
     verdict_for(is_lower(error_with, error_without, noise), beats_chance(with_knot, without))
+  raises_error = is_lower(error_without, error_with, noise)
   helps_fold = List.filled_by(fold_count, fold => {
     is_lower(fold_error(rows, with_knot, fold), fold_error(rows, without, fold), noise)
   })
 
-  Score { knot, error_with, error_without, verdict, helps_fold }
+  Score { knot, error_with, error_without, verdict, raises_error, helps_fold }
 }
 
 table verdict_for(lowers_error: Bool, is_beyond_chance: Bool) -> Verdict {

@@ -33,3 +33,20 @@ pub fn nudge(knot: Knot, steps: Int) {
 pub fn remove(id: KnotId) {
   if session.change(session.study.model.without(id)) { session.select(none) }
 }
+
+pub fn set_shape(shape: Shape) { session.change(Model { ..session.study.model, shape }) }
+
+pub fn set_joint(knot: Knot, joint: Joint) {
+  model = session.study.model
+  if model.shape != :straight or joint == :sharp { return place(Knot { ..knot, joint }) }
+
+  // The other knots have been showing as sharp, so they stay that way.
+  curved = Model {
+    shape: :quadratic,
+    knots: model.knots.map(other => Knot { ..other, joint: :sharp }),
+  }
+
+  if session.change(curved.placing(Knot { ..knot, joint })) {
+    toasts.show("Straight pieces can't meet smoothly, so the pieces are now quadratic.")
+  }
+}

@@ -1,7 +1,9 @@
 // The study that's on the page, and the only ways in which it changes.
 import ../rules/fit { Refusal }
 import ../rules/model { Knot, KnotId, Model }
+import ../rules/score { rounding_noise }
 import ../rules/study { Study }
+import ../text/numbers { figure }
 import ./examples { Example }
 import ./setup { Setup }
 
@@ -18,6 +20,13 @@ pub var dragged: Knot? = none
 
 pub live dataset = @settled.dataset
 pub live story = @settled.story
+pub live residuals = @study.residuals()
+pub live noise = rounding_noise(@study.rows)
+
+// An error that's only rounding is written as 0.
+pub fn error_text(error: F64) -> Text {
+  if error.abs() <= @noise { "0" } else { figure(error) }
+}
 
 pub fn select(id: KnotId?) { (@selected, @refusal) = (id, none) }
 

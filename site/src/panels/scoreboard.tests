@@ -1,0 +1,71 @@
+import test_tabs { css }
+import ../helpers {
+  add_knot, corner_at, fitting_errors, hold, knot_x, noisy_valley, open_with, shows_fit, typical,
+  valley, withheld_errors,
+}
+import ../rules/model { Knot, Model }
+import ../text/numbers { figure }
+
+with test_tabs
+
+test "the figures are the textbook's, even in the middle of a drag" {
+  points = noisy_valley()
+  tab = open_with(points)
+  add_knot(tab, 8.0)
+  hold(tab, 8.0, 19.0)
+  with_knot = typical(withheld_errors(points, corner_at(19.0)))
+  without = typical(withheld_errors(points, Model { shape: :straight }))
+  fitting = typical(fitting_errors(points, corner_at(19.0)))
+  expect tab.texts(css(".total")) == [figure(with_knot), figure(fitting)]
+  expect tab.texts(css(".comparison > div"))
+    == ["Without it {figure(without)}", "With it {figure(with_knot)}", "Folds helped 5 of 5"]
+  percent = 100.0 - 100.0 * with_knot / without
+  expect tab.texts(css(".reason")) == ["It lowers the withheld error by {percent.to_fixed(1)}%."]
+}
+
+test "a knot that only fits noise isn't earned, and can be removed" {
+  tab = open_with(noisy_valley())
+  add_knot(tab, 20.0)
+  add_knot(tab, 10.0)
+  expect tab.texts(css(".verdict")) == ["Useful", "Not earned"]
+  expect tab.texts(css(".knot.useful .letter")) == ["A"]
+  expect tab.texts(css(".reason"))[1].starts_with("It raises the withheld error by")
+  tab.click("Remove B")
+  expect shows_fit(tab, ".trend", noisy_valley(), corner_at(20.0))
+}
+
+test "once the fit is exact, another knot changes nothing" {
+  tab = open_with(valley())
+  add_knot(tab, 20.0)
+  add_knot(tab, 30.0)
+  expect tab.texts(css(".total")) == ["0", "0"]
+  expect tab.texts(css(".reason"))[1] == "It doesn't change the withheld error."
+}
+
+test "making a knot smooth curves straight pieces, and says so" {
+  tab = open_with(valley())
+  add_knot(tab, 15.0)
+  tab.click("Smooth")
+  smooth: List<Knot> = [Knot { id: 0, x: 15.0, joint: :smooth }]
+  expect shows_fit(tab, ".trend", valley(), Model { shape: :quadratic, knots: smooth })
+  expect tab.has_text(css(".toast"), "the pieces are now quadratic")
+  tab.click("Cubic")
+  expect shows_fit(tab, ".trend", valley(), Model { shape: :cubic, knots: smooth })
+  tab.click("Sharp")
+  expect shows_fit(tab, ".trend", valley(), Model { ..corner_at(15.0), shape: :cubic })
+}
+
+test "a typed position or a shape that leaves too few points is refused" {
+  tab = open_with(valley())
+  add_knot(tab, 20.0)
+  tab.type("Position of A", "2.25")
+  tab.press("enter")
+  expect knot_x(tab, "A") == 2.25
+  tab.type("Position of A", "500")
+  tab.press("enter")
+  expect tab.value("Position of A") == "2.25"
+  expect tab.has_text(css(".notice"), "Too few points from 500 on.")
+  tab.click("Cubic")
+  expect tab.has_text(css(".notice"), "Too few points before 2.25. A cubic piece needs 4")
+  expect shows_fit(tab, ".trend", valley(), corner_at(2.25))
+}

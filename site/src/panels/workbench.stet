@@ -1,0 +1,26 @@
+import ../chart/charts { Charts }
+import ../rules/model { Shape }
+import ../state/knots
+import ../state/session
+
+pub view Workbench() {
+  <section class="panel workbench" aria-label="Charts">
+    <div class="bar">
+      <div class="row">
+        <span class="muted">"Pieces"</span>
+        <div class="segmented" role="group" aria-label="Shape of the pieces">
+          for shape in Shape.all {
+            <button
+              class="small"
+              aria-pressed={session.study.model.shape == shape}
+              on.click={knots.set_shape(shape)}
+            >
+              {shape.label}
+            </button>
+          }
+        </div>
+      </div>
+    </div>
+    <Charts/>
+  </section>
+}
