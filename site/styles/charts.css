@@ -47,3 +47,9 @@
 .knot .halo { fill: var(--verdict); fill-opacity: 0; transition: fill-opacity 0.15s; }
 .knot:is(:hover, .selected) .halo { fill-opacity: 0.18; }
 .knot:focus-visible .halo { stroke: var(--ring); stroke-width: 2; }
+
+#errors { --dot-size: 3px; }
+.stems { stroke-width: 2.5; opacity: 0.75; }
+.crowded .stems { stroke-width: 0.5; }
+.stems.above { stroke: light-dark(#4a86c5, #6ea8e6); }
+.stems.below { stroke: light-dark(#dd8a4e, #e09a63); }

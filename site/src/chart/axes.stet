@@ -1,3 +1,4 @@
+import ../rules/score { Score }
 import ./plane { Plane }
 
 // The level lines, with their labels on the left.
@@ -26,4 +27,12 @@ pub view XAxis(plane: Plane) {
       <text x={tick.pixel} y={bottom + 18.0} text-anchor="middle">{tick.label}</text>
     }
   </g>
+}
+
+// These carry the knots down through the smaller plots.
+pub view KnotGuides(plane: Plane, scores: [Score]) {
+  for score in scores key score.knot.id {
+    x = plane.x.pixel(score.knot.x)
+    <line class="guide {score.verdict.name}" x1={x} x2={x} y1={plane.y.end} y2={plane.y.start}/>
+  }
 }

@@ -1,5 +1,6 @@
 import page
 import ../state/session
+import ./error_plot { ErrorPlot }
 import ./scale { covering }
 import ./trend_plot { TrendPlot }
 
@@ -17,5 +18,6 @@ pub view Charts() {
 
   <div id="charts" class.crowded={F64(@points.size) > @width / 2.0}>
     <TrendPlot x={@x} width={@width}/>
+    <ErrorPlot x={@x} width={@width}/>
   </div>
 }

@@ -1,0 +1,28 @@
+import test_tabs
+import ../helpers {
+  add_knot, are_near, corner_at, drawn, fitting_errors, hold, noisy_valley, open_with,
+  withheld_errors,
+}
+
+fn plotted(errors: [F64]) -> List<Point> {
+  List.filled_by(errors.size, x => Point { x: F64(x), y: errors[x] })
+}
+
+test "both kinds of leftover error are the textbook's, and follow a drag" with test_tabs {
+  points = noisy_valley()
+  tab = open_with(points.reversed())
+  add_knot(tab, 8.0)
+  hold(tab, 8.0, 15.0)
+  expect are_near(
+    drawn(tab, "#errors", ".dots").reversed(),
+    plotted(fitting_errors(points, corner_at(15.0))),
+    0.05,
+  )
+  tab.pointer_up()
+  tab.click("Withheld")
+  expect are_near(
+    drawn(tab, "#errors", ".dots").reversed(),
+    plotted(withheld_errors(points, corner_at(15.0))),
+    0.05,
+  )
+}
