@@ -2,6 +2,7 @@ import uploads
 import widgets/toasts
 import ./state/session
 import ./panels/scoreboard { Scoreboard }
+import ./panels/split_panel { SplitPanel }
 import ./panels/workbench { Workbench }
 import ./panels/data_dialog { DataDialog }
 import ./panels/masthead { Masthead }
@@ -18,7 +19,7 @@ view Page() {
         <Masthead/>
         <div class="desk">
           <div class="column"><Workbench/></div>
-          <div class="column"><Scoreboard/></div>
+          <div class="column"><Scoreboard/><SplitPanel/></div>
         </div>
       </main>
       <DataDialog/>

@@ -12,6 +12,19 @@
 
 .dots { stroke: var(--dot); stroke-width: var(--dot-size); opacity: 0.6; }
 .trend { stroke: var(--chart-1); stroke-width: 3; }
+.ghost-line { stroke: var(--foreground); stroke-width: 1.5; stroke-dasharray: 5 5; opacity: 0.55; }
+.fold-line { stroke: var(--withheld); stroke-width: 2; }
+.withheld-dots { stroke: var(--withheld); stroke-width: calc(var(--dot-size) * 1.5); }
+
+.ghost-key { margin-inline-end: auto; }
+.ghost-key::before {
+  content: "";
+  display: inline-block;
+  width: 1.5rem;
+  margin-inline-end: 0.4rem;
+  border-top: 2px dashed;
+  vertical-align: middle;
+}
 
 .blank { fill: transparent; cursor: copy; }
 .refused-piece { fill: var(--destructive); opacity: 0.18; pointer-events: none; }

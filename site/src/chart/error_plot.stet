@@ -1,5 +1,6 @@
 import ../rules/curve { Point }
 import ../state/session
+import ../state/spotlight
 import ./axes { Grid, KnotGuides }
 import ./plane { Plane }
 import ./scale { Scale, covering }
@@ -46,6 +47,7 @@ pub view ErrorPlot(x: Scale, width: F64) {
       <path class="stems above" d={@plane.stems(@points.filter(point => point.y > 0.0))}/>
       <path class="stems below" d={@plane.stems(@points.filter(point => point.y < 0.0))}/>
       <path class="dots" d={@plane.dots(@points)}/>
+      <path class="withheld-dots" d={@plane.dots(spotlight.in_fold(@points))}/>
     </svg>
   </figure>
 }

@@ -78,3 +78,11 @@ test "a thirteenth knot is turned down" {
   for i in 1..=13 { add_knot(tab, 5.0 * F64(i) - 0.5) }
   expect tab.count(css(".knot")) == 12 and tab.is_visible("A line can have 12 knots at most.")
 }
+
+test "the dashed line is the fit without the selected knot" {
+  tab = with_knot_at(10.0)
+  add_knot(tab, 25.0)
+  expect shows_fit(tab, ".ghost-line", valley(), corner_at(10.0))
+  tab.focus(css("[aria-label='Knot A']"))
+  expect shows_fit(tab, ".ghost-line", valley(), corner_at(25.0))
+}

@@ -1,3 +1,6 @@
+import ../rules/curve { Curve }
+import ../rules/fit { fit }
+import ../state/spotlight
 import ../rules/model { Stretch }
 import ../state/knots
 import ../state/session
@@ -7,10 +10,16 @@ import ./knot_handle { KnotHandle }
 import ./plane { Plane }
 import ./scale { Scale, covering }
 
+fn line_without_selected() -> Curve? {
+  knot = try session.selected_knot
+  fit(session.dataset.points, session.study.model.without(knot.id)) catch _ { return none }
+}
+
 pub view TrendPlot(x: Scale, width: F64) {
   live height = if width < 520.0 { 280.0 } else { 330.0 }
   live points = session.dataset.points
   live plane = Plane { x, y: covering(@points.map(point => point.y), 0.08, @height - 24.0, 6.0) }
+  live ghost = line_without_selected()
 
   // If a handle changed its place in the document as it passed another, it would lose the pointer.
   live scores = session.study.scores.sorted_by(score => score.knot.id)
@@ -21,6 +30,9 @@ pub view TrendPlot(x: Scale, width: F64) {
   <figure>
     <figcaption class="bar">
       <span><b>{session.dataset.y_name}</b>" against "<b>{session.dataset.x_name}</b></span>
+      if session.selected_knot is some(knot) {
+        <span class="ghost-key wide-only">"without {knot.letter()}"</span>
+      }
       <span>"Drag a knot to move it, or click the chart to add one."</span>
     </figcaption>
     <svg
@@ -42,7 +54,12 @@ pub view TrendPlot(x: Scale, width: F64) {
         <RefusedPiece stretch={stretch} plane={@plane}/>
       }
       <path class="dots" d={@plane.dots(@points)}/>
+      if @ghost is some(curve) { <path class="ghost-line" d={@plane.trace(curve)}/> }
       <path class="trend" d={@plane.trace(session.study.curve)}/>
+      if spotlight.fold is some(fold) {
+        <path class="fold-line" d={@plane.trace(session.study.round.curves[fold])}/>
+        <path class="withheld-dots" d={@plane.dots(spotlight.in_fold(@points))}/>
+      }
       for score in @scores key score.knot.id { <KnotHandle score={score} plane={@plane}/> }
     </svg>
     <div role="status">

@@ -7,6 +7,8 @@ import ../text/numbers { figure }
 import ./examples { Example }
 import ./setup { Setup }
 
+const most_reshuffles = 50
+
 // While a knot is dragged, the study runs ahead of this, which still has where the knot was.
 var settled = Example.sign_ups.setup()
 pub var study: Study = @settled.study() catch _ { panic("the first example was refused") }
@@ -20,6 +22,8 @@ pub var dragged: Knot? = none
 
 pub live dataset = @settled.dataset
 pub live story = @settled.story
+pub live shuffle = @settled.shuffle
+pub live selected_knot: Knot? = if @selected is some(id) { @study.model.knot(id) } else { none }
 pub live residuals = @study.residuals()
 pub live noise = rounding_noise(@study.rows)
 
@@ -38,6 +42,18 @@ pub fn open(next: Setup) {
 
   @selected = none
   settle(next)
+}
+
+// This passes over any split that would leave a piece too few points.
+pub fn reshuffle() -> Bool {
+  for step in 1..=most_reshuffles {
+    next = Setup { ..@settled, model: @study.model, shuffle: @shuffle + step }
+    @study = next.study() catch _ { continue }
+    settle(next)
+    return true
+  }
+
+  false
 }
 
 // Returns false, and leaves the line as it was, if the model is refused.

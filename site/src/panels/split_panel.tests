@@ -1,0 +1,59 @@
+import test_tabs { BrowserTab, css }
+import ../helpers {
+  add_knot, are_near, corner_at, drawn, hold, knot_x, noisy_valley, open_with, point_at_x,
+  shows_fit, typical, withheld_errors,
+}
+import ../rules/curve { Point }
+import ../rules/reference { predict }
+import ../text/numbers { figure }
+
+with test_tabs
+
+fn purple_points(tab: BrowserTab) -> List<Point> { drawn(tab, "#trend", ".withheld-dots") }
+
+test "between them, the five folds show every row once" {
+  tab = open_with(noisy_valley())
+  var shown = List<Point>()
+  for fold in 1..=5 {
+    tab.click("Fold {fold}")
+    shown.append(purple_points(tab))
+  }
+
+  expect are_near(shown.sorted_by(point => point.x), noisy_valley(), 0.05)
+}
+
+test "a fold's line and its error come from the other rows" {
+  tab = open_with(noisy_valley())
+  add_knot(tab, 20.0)
+  tab.click("Fold 2")
+  xs = purple_points(tab).map(point => point.x.round())
+  others = noisy_valley().filter(point => not xs.has(point.x))
+  expect shows_fit(tab, ".fold-line", others, corner_at(20.0))
+
+  purple = noisy_valley().filter(point => xs.has(point.x))
+  error = figure(typical(purple.map(point => point.y - predict(others, corner_at(20.0), point.x))))
+  expect tab.has_text(
+    css(".fold-note"),
+    "{others.size} rows. It misses the {xs.size} purple ones by {error}.",
+  )
+}
+
+test "the split holds still in a drag, and a reshuffle ends the drag" {
+  tab = open_with(noisy_valley())
+  add_knot(tab, 10.0)
+  tab.click("Fold 1")
+  before = purple_points(tab)
+  hold(tab, 10.0, 22.0)
+  expect purple_points(tab) == before
+
+  tab.press_in("Reshuffle", "enter")
+  point_at_x(tab, 30.0)
+  tab.pointer_up()
+  expect purple_points(tab) != before and knot_x(tab, "A") == 22.0
+  error = typical(withheld_errors(noisy_valley(), corner_at(22.0), shuffle: 2))
+  expect tab.is_visible("Split no. 2") and tab.texts(css(".total"))[0] == figure(error)
+}
+
+test "with three rows, two folds are empty" {
+  expect open_with(noisy_valley()[..3]).count(css(".folds :disabled")) == 2
+}
