@@ -5,6 +5,7 @@ import ./panels/scoreboard { Scoreboard }
 import ./panels/split_panel { SplitPanel }
 import ./panels/workbench { Workbench }
 import ./panels/data_dialog { DataDialog }
+import ./panels/formula_panel { FormulaPanel }
 import ./panels/masthead { Masthead }
 
 view Page() {
@@ -18,7 +19,7 @@ view Page() {
       <main>
         <Masthead/>
         <div class="desk">
-          <div class="column"><Workbench/></div>
+          <div class="column"><Workbench/><FormulaPanel/></div>
           <div class="column"><Scoreboard/><SplitPanel/></div>
         </div>
       </main>

@@ -4,3 +4,15 @@
 .folds { display: grid; grid-template-columns: repeat(5, 1fr); gap: 0.3rem; }
 .folds button { padding-inline: 0; }
 .folds [aria-pressed="true"] { background: var(--withheld); color: var(--card); }
+
+.piecewise { display: flex; gap: 0.6rem; font-family: var(--font-heading); font-size: 1.15rem; }
+.piecewise > span { align-self: center; white-space: nowrap; }
+.piecewise svg { flex: none; width: 12px; height: auto; contain: size; aspect-ratio: 1; }
+.piecewise path { fill: none; stroke: currentColor; stroke-width: 1.4; vector-effect: non-scaling-stroke; }
+.piecewise ul { display: grid; grid-template-columns: auto auto; gap: 0.3rem 2rem; margin: 0; padding: 0.2rem 0; }
+.piecewise li { display: grid; grid-column: 1 / -1; grid-template-columns: subgrid; margin: 0; }
+
+@media (max-width: 40rem) {
+  .piecewise { font-size: 1rem; }
+  .piecewise ul { grid-template-columns: auto; }
+}
