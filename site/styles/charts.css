@@ -66,3 +66,12 @@
 .crowded .stems { stroke-width: 0.5; }
 .stems.above { stroke: light-dark(#4a86c5, #6ea8e6); }
 .stems.below { stroke: light-dark(#dd8a4e, #e09a63); }
+
+.valley { fill: var(--chart-1); opacity: 0.14; }
+.profile { stroke: var(--chart-1); stroke-width: 2; }
+.here { fill: var(--chart-1); stroke: var(--card); stroke-width: 2; }
+.level, .plot-note { fill: var(--muted-foreground); font-size: 12px; }
+.level { stroke: var(--card); stroke-width: 4; paint-order: stroke; text-anchor: end; }
+.plot-note { text-anchor: middle; }
+.survey-caption .segmented { flex-wrap: wrap; }
+.lowest { min-width: 10rem; }

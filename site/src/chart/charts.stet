@@ -2,6 +2,7 @@ import page
 import ../state/session
 import ./error_plot { ErrorPlot }
 import ./scale { covering }
+import ./survey_plot { SurveyPlot }
 import ./trend_plot { TrendPlot }
 
 // The plots share one x scale. They're drawn at their real width, so their text never shrinks.
@@ -19,5 +20,6 @@ pub view Charts() {
   <div id="charts" class.crowded={F64(@points.size) > @width / 2.0}>
     <TrendPlot x={@x} width={@width}/>
     <ErrorPlot x={@x} width={@width}/>
+    <SurveyPlot x={@x} width={@width}/>
   </div>
 }

@@ -22,6 +22,13 @@ pub fn Plane.line(self, points: [Point]) -> Text {
   "M" + points.map(point => @place(point)).join("L")
 }
 
+// The corners of the area between a line and a level, wherever the line is the lower.
+pub fn Plane.area(self, points: [Point], level: F64) -> Text {
+  var outline = points.map(point => Point { x: point.x, y: min(point.y, level) })
+  outline.extend([points[points.size - 1], points[0]].map(point => Point { x: point.x, y: level }))
+  outline.map(point => @place(point)).join(" ")
+}
+
 // Each piece is traced from end to end, so a corner is drawn exactly at its knot.
 pub fn Plane.trace(self, curve: Curve) -> Text {
   @line(curve.pieces.flat_map(piece => @along(piece)))

@@ -1,4 +1,4 @@
-import ../text/numbers { exact, magnitude, rounded }
+import ../text/numbers { exact, round_values }
 
 // Maps the values from `low` to `high` onto the pixels from `start` to `end`.
 pub data Scale { low: F64, high: F64, start: F64, end: F64 }
@@ -25,17 +25,8 @@ pub fn Scale.value(self, pixel: F64) -> F64 {
 
 // Round values that are at least `gap` pixels apart.
 pub fn Scale.ticks(self, gap: F64) -> List<Tick> {
-  most = (@end - @start).abs() / gap
-  least_step = (@high - @low) / most
-  power = magnitude(least_step)
-  steps = [1, 2, 5, 10].map(digit => F64.from_decimal(digit, power))
-  step = steps.first_where(size => size >= least_step) else return []
-  first = (@low / step).ceil()
-  values =
-    List.filled_by(most.to_int_clamped(0, 100) + 1, i => rounded((first + F64(i)) * step, power))
-  values
-    .filter(value => value <= @high)
-    .map(value => Tick { pixel: @pixel(value), label: exact(value) })
+  values = round_values(@low, @high, (@end - @start).abs() / gap)
+  values.map(value => Tick { pixel: @pixel(value), label: exact(value) })
 }
 
 test "ticks are round, and as close as the gap allows" {

@@ -15,7 +15,7 @@ pub var study: Study = @settled.study() catch _ { panic("the first example was r
 
 // Why the latest change was turned down, if it was.
 pub var refusal: Refusal? = none
-pub var selected: KnotId? = none
+pub var selected: KnotId? = 0
 
 // Any other change ends a drag, so that one drag never sees two splits or two sets of data.
 pub var dragged: Knot? = none
@@ -40,7 +40,7 @@ pub fn open(next: Setup) {
     return
   }
 
-  @selected = none
+  @selected = next.model.knots.first()?.id
   settle(next)
 }
 

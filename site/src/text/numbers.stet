@@ -14,6 +14,18 @@ pub fn rounded(number: F64, power: Int) -> F64 {
   F64.from_decimal(digits, power)
 }
 
+// The multiples of 1, 2 or 5 times a power of ten that cut a range into `most` steps or fewer.
+pub fn round_values(low: F64, high: F64, most: F64) -> List<F64> {
+  least_step = (high - low) / most
+  power = magnitude(least_step)
+  steps = [1, 2, 5, 10].map(digit => F64.from_decimal(digit, power))
+  step = steps.first_where(size => size >= least_step) else return []
+  first = (low / step).ceil()
+  values =
+    List.filled_by(most.to_int_clamped(0, 1000) + 1, i => rounded((first + F64(i)) * step, power))
+  values.filter(value => value <= high)
+}
+
 // Writes every digit. Commas start at five digits, so that a year has none.
 pub fn exact(number: F64) -> Text {
   if number < 0.0 { return "−{exact(-number)}" }

@@ -1,0 +1,38 @@
+import test_tabs { becomes_true, css, wait }
+import ../helpers {
+  add_knot, corner_at, drawn, knot_x, noisy_valley, open_with, typical, valley, withheld_errors,
+}
+import ../rules/model { Model }
+import ../text/numbers { figure }
+
+with test_tabs
+
+test "the plot has the textbook's withheld error at each place, on the current split" {
+  tab = open_with(noisy_valley())
+  add_knot(tab, 10.0)
+  tab.click("Reshuffle")
+  wait(1s)
+  without = typical(withheld_errors(noisy_valley(), Model { shape: :straight }, shuffle: 2))
+  expect tab.texts(css(".level")) == ["{figure(without)} without it"]
+
+  profile = drawn(tab, "#survey", ".profile")
+  expect profile.size > 100
+  for i in 0..profile.size by 20 {
+    errors = withheld_errors(noisy_valley(), corner_at(profile[i].x.round_to(1)), shuffle: 2)
+    expect profile[i].y.is_near(typical(errors), 0.02)
+  }
+}
+
+test "a knot can be added at the lowest place, or moved there" {
+  tab = open_with(valley())
+  expect becomes_true(1s, () => tab.is_visible("Add one at 20"))
+  tab.click("Add one at 20")
+  tab.press_in(css(".knot"), "right")
+  tab.click("Move A to 20")
+  expect knot_x(tab, "A") == 20.0 and tab.is_disabled("No better place found")
+}
+
+test "with three rows there's no room for a knot" {
+  tab = open_with(valley()[..3])
+  expect becomes_true(1s, () => tab.has_text(css("#survey"), "No place was found"))
+}

@@ -1,0 +1,63 @@
+// Tries one knot all along the line, to map where it would help. That's the selected knot, or else
+// a new one. The map doesn't depend on where that knot is now, so it holds still during a drag.
+import ../rules/curve { Point }
+import ../rules/model { Joint, Knot, KnotId, Model }
+import ../rules/round { cross_validate }
+import ../text/numbers { round_values }
+import ./knots
+import ./session
+
+const most_places = 200.0
+
+// Scoring about this many rows between frames keeps the page responsive on large data.
+const rows_per_frame = 12_000
+
+pub data Probe { id: KnotId, joint: Joint, others: Model }
+
+pub fn Probe.at(self, x: F64) -> Knot { Knot { id: @id, x, joint: @joint } }
+
+pub data Survey {
+  probe: Probe,
+  error_without: F64,
+  // Each point's y is the withheld error with the knot at its x. A place that's refused ends a run.
+  runs: List<List<Point>>,
+}
+
+pub fn Survey.lowest(self) -> Point? { @runs.flat_map(run => copy run).min_by(point => point.y) }
+
+pub live probe = choose_probe()
+pub var found: Survey? = none
+pub live is_working = @found is none and @probe is not none
+
+fn choose_probe() -> Probe? {
+  model = session.study.model
+  if session.selected_knot is some(knot) {
+    return Probe { id: knot.id, joint: knot.joint, others: model.without(knot.id) }
+  }
+
+  Probe { id: try model.unused_id(), joint: :sharp, others: model }
+}
+
+fn error_of(model: Model) -> F64? {
+  round = cross_validate(session.study.rows, model) catch _ { return none }
+  round.error()
+}
+
+task try_each_place {
+  restart on @probe, session.dataset, session.shuffle
+
+  @found = none
+  trial = @probe else return
+  error_without = error_of(trial.others) else return
+  places_per_frame = max(rows_per_frame / session.study.rows.size, 1)
+  var runs: List<List<Point>> = [[]]
+  for i, x in round_values(knots.least_x, knots.most_x, most_places) {
+    if (i + 1) % places_per_frame == 0 { _ = await Window.next_frame() }
+    match error_of(trial.others.placing(trial.at(x))) {
+      some(error) => runs[runs.size - 1].push(Point { x, y: error })
+      none => runs.push([])
+    }
+  }
+
+  @found = Survey { probe: trial, error_without, runs: runs.filter(run => not run.is_empty()) }
+}
