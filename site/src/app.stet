@@ -1,20 +1,39 @@
 import uploads
+import widgets/shortcuts { Command }
 import widgets/toasts
-import ./state/session
-import ./panels/scoreboard { Scoreboard }
-import ./panels/split_panel { SplitPanel }
-import ./panels/workbench { Workbench }
+import widgets/tooltips
 import ./panels/data_dialog { DataDialog }
 import ./panels/formula_panel { FormulaPanel }
 import ./panels/masthead { Masthead }
+import ./panels/scoreboard { Scoreboard }
+import ./panels/split_panel { SplitPanel }
+import ./panels/workbench { Workbench }
+import ./state/session
+
+type Shortcut = undo | redo
+
+const commands = [
+  Command { id: Shortcut.undo, label: "Undo", keys: "mod+z" },
+  Command { id: Shortcut.redo, label: "Redo", keys: "mod+shift+z" },
+]
+
+var listener = shortcuts.Listener()
+
+fn hear_key(press: KeyEvent) {
+  if press.key == "Escape" { session.cancel_drag() }
+  match @listener.press(press, commands) {
+    some(:undo) => session.step_back()
+    some(:redo) => session.step_forward()
+    none => {}
+  }
+}
+
+fn hear_paste(paste: TextEvent) {
+  if not paste.in_text_field and not paste.text.is_blank() { data_dialog.show_text(paste.text) }
+}
 
 view Page() {
-  <div
-    on.keydown.escape={session.cancel_drag()}
-    on.paste={
-      if not event.in_text_field and not event.text.is_blank() { data_dialog.show_text(event.text) }
-    }
-  >
+  <div on.keydown={hear_key(event)} on.paste={hear_paste(event)}>
     <uploads.DropZone on.files={data_dialog.show_file(value)}>
       <main>
         <Masthead/>
@@ -24,7 +43,8 @@ view Page() {
         </div>
       </main>
       <DataDialog/>
-      <toasts.ToastList/>
     </uploads.DropZone>
+    <toasts.ToastList/>
+    <tooltips.Tooltips/>
   </div>
 }

@@ -43,8 +43,7 @@ fn edit_current() {
 
 fn problem_with(setup: Setup) -> Text? {
   if setup.dataset.points.is_empty() { return "No pairs were found. Each line needs two numbers." }
-  _ = setup.study() catch refusal { return explain(refusal) }
-  none
+  explain(try setup.refusal())
 }
 
 pub view DataDialog() {

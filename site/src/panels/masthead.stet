@@ -11,6 +11,24 @@ pub view Masthead() {
       <p>"Bend a line through your data, and let withheld points say which bends are earned."</p>
     </hgroup>
     <div class="row">
+      <button
+        class="ghost icon"
+        aria-label="Undo"
+        data-tip="Undo"
+        disabled={not session.can_undo}
+        on.click={session.step_back()}
+      >
+        <Icon name={icons.undo_2}/>
+      </button>
+      <button
+        class="ghost icon"
+        aria-label="Redo"
+        data-tip="Redo"
+        disabled={not session.can_redo}
+        on.click={session.step_forward()}
+      >
+        <Icon name={icons.redo_2}/>
+      </button>
       <menus.Menu>
         view label() { "Examples" <Icon name={icons.chevron_down}/> }
         for example in Example.all {

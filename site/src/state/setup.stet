@@ -1,3 +1,4 @@
+import json { Json }
 import ../rules/fit { Refusal }
 import ../rules/model { Model }
 import ../rules/split { deal }
@@ -14,4 +15,11 @@ pub data Setup {
   story: Text = "",
 }
 
+pub Setup is Json
+
 pub fn Setup.study(self) -> Study fails Refusal { Study(deal(@dataset.points, @shuffle), @model) }
+
+pub fn Setup.refusal(self) -> Refusal? {
+  _ = @study() catch refused { return refused }
+  none
+}

@@ -1,0 +1,61 @@
+import test_tabs { css, open_tab }
+import ../helpers { add_knot, corner_at, hold, knot_x, open_with, point_at_x, shows_fit, valley }
+
+with test_tabs
+
+test "a whole drag is one step to undo, and a mere press or a refusal is none" {
+  tab = open_with(valley())
+  add_knot(tab, 10.0)
+  hold(tab, 10.0, 15.0)
+  point_at_x(tab, 25.0)
+  tab.pointer_up()
+  hold(tab, 25.0, 25.1)
+  tab.pointer_up()
+  add_knot(tab, 39.5)
+  tab.click("Undo")
+  expect shows_fit(tab, ".trend", valley(), corner_at(10.0)) and tab.count(css(".notice")) == 0
+  tab.press("ctrl+shift+z")
+  expect knot_x(tab, "A") == 25.0 and tab.is_disabled("Redo")
+}
+
+test "undo in the middle of a drag takes back just that drag" {
+  tab = open_with(valley())
+  add_knot(tab, 10.0)
+  hold(tab, 10.0, 15.0)
+  tab.press("ctrl+z")
+  point_at_x(tab, 25.0)
+  tab.pointer_up()
+  expect knot_x(tab, "A") == 10.0
+}
+
+test "undo brings back data that an example replaced, and a reload keeps it all" {
+  tab = open_with(valley())
+  add_knot(tab, 10.0)
+  tab.click("Reshuffle")
+  totals = tab.texts(css(".total"))
+  tab.click("Examples")
+  tab.click("Bends that aren't there")
+  tab.click("Undo")
+  tab.reload()
+  expect shows_fit(tab, ".trend", valley(), corner_at(10.0))
+  expect tab.is_visible("Split no. 2") and tab.texts(css(".total")) == totals
+}
+
+test "another tab's reshuffle doesn't reach a drag in this one" {
+  tab = open_with(valley())
+  add_knot(tab, 10.0)
+  other = open_tab("/")
+  hold(tab, 10.0, 15.0)
+  totals = tab.texts(css(".total"))
+  other.click("Reshuffle")
+  expect tab.is_visible("Split no. 1") and tab.texts(css(".total")) == totals
+}
+
+test "a save that's damaged or would be refused gives way to the example" {
+  tab = open_with(valley())
+  add_knot(tab, 10.5)
+  text = tab.stored(:local, "setup") else ""
+  tab.store(:local, "setup", each(text.replace("10.5", "99.5"), "[oops"))
+  tab.reload()
+  expect knot_x(tab, "A") == 39.0
+}
