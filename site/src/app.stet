@@ -5,6 +5,7 @@ import widgets/tooltips
 import ./panels/data_dialog { DataDialog }
 import ./panels/formula_panel { FormulaPanel }
 import ./panels/masthead { Masthead }
+import ./panels/rows_panel { RowsPanel }
 import ./panels/scoreboard { Scoreboard }
 import ./panels/split_panel { SplitPanel }
 import ./panels/workbench { Workbench }
@@ -38,7 +39,7 @@ view Page() {
       <main>
         <Masthead/>
         <div class="desk">
-          <div class="column"><Workbench/><FormulaPanel/></div>
+          <div class="column"><Workbench/><FormulaPanel/><RowsPanel/></div>
           <div class="column"><Scoreboard/><SplitPanel/></div>
         </div>
       </main>

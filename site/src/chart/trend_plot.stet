@@ -45,6 +45,7 @@ pub view TrendPlot(x: Scale, width: F64) {
       <XAxis plane={@plane}/>
       <rect
         class="blank"
+        role="presentation"
         x={x.start}
         width={x.end - x.start}
         height={@plane.y.start}

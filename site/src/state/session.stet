@@ -92,7 +92,7 @@ fn settle(next: Setup) {
   (@dragged, @refusal) = (none, none)
   if next == @settled { return }
   @history.record(replace(edit @settled, next))
-  @saved.set(next)
+  @saved.set(copy next)
 }
 
 pub fn step_back() {
