@@ -5,6 +5,7 @@ import widgets/tooltips
 import ./panels/data_dialog { DataDialog }
 import ./panels/formula_panel { FormulaPanel }
 import ./panels/masthead { Masthead }
+import ./panels/method { Method }
 import ./panels/rows_panel { RowsPanel }
 import ./panels/scoreboard { Scoreboard }
 import ./panels/split_panel { SplitPanel }
@@ -42,6 +43,7 @@ view Page() {
           <div class="column"><Workbench/><FormulaPanel/><RowsPanel/></div>
           <div class="column"><Scoreboard/><SplitPanel/></div>
         </div>
+        <Method/>
       </main>
       <DataDialog/>
     </uploads.DropZone>

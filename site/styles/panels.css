@@ -16,3 +16,13 @@
   .piecewise { font-size: 1rem; }
   .piecewise ul { grid-template-columns: auto; }
 }
+
+.method {
+  display: grid;
+  grid-template-columns: repeat(auto-fit, minmax(17rem, 1fr));
+  gap: 1.25rem 2.5rem;
+  padding: 1rem 0.75rem 0;
+}
+
+.method h2 { margin-bottom: 0.3rem; font-size: 1.1rem; }
+.method p { color: var(--muted-foreground); }

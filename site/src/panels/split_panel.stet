@@ -27,7 +27,7 @@ pub view SplitPanel() {
     </div>
     <p class="muted">
       "Every row is in one of five folds, and each fold is withheld in turn. The split holds still "
-      "while you drag. A real bend stays useful when you reshuffle."
+      "while you drag. Distrust a verdict that changes when you reshuffle."
     </p>
     <div class="folds">
       for fold in 0..fold_count {

@@ -1,3 +1,4 @@
+import widgets/menus
 import ../chart/charts { Charts }
 import ../rules/model { Shape }
 import ../state/knots
@@ -20,6 +21,15 @@ pub view Workbench() {
           }
         </div>
       </div>
+      if not session.story.is_empty() {
+        <div class="row">
+          <span class="muted">"This data is made up."</span>
+          <menus.Popover class="small" popup_label="The truth">
+            view label() { "Reveal the truth" }
+            <p>{session.story}</p>
+          </menus.Popover>
+        </div>
+      }
     </div>
     <Charts/>
   </section>
