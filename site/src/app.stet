@@ -2,7 +2,7 @@ import uploads
 import widgets/shortcuts { Command }
 import widgets/toasts
 import widgets/tooltips
-import ./panels/data_dialog { DataDialog }
+import ./panels/data_dialog { DataDialog, hear_paste }
 import ./panels/formula_panel { FormulaPanel }
 import ./panels/masthead { Masthead }
 import ./panels/method { Method }
@@ -30,24 +30,25 @@ fn hear_key(press: KeyEvent) {
   }
 }
 
-fn hear_paste(paste: TextEvent) {
-  if not paste.in_text_field and not paste.text.is_blank() { data_dialog.show_text(paste.text) }
-}
-
+// The outer element hears a paste when nothing has the focus. The inner one hears any other before
+// the drop zone does.
 view Page() {
   <div on.keydown={hear_key(event)} on.paste={hear_paste(event)}>
     <uploads.DropZone on.files={data_dialog.show_file(value)}>
-      <main>
-        <Masthead/>
-        <div class="desk">
-          <div class="column"><Workbench/><FormulaPanel/><RowsPanel/></div>
-          <div class="column"><Scoreboard/><SplitPanel/></div>
-        </div>
-        <Method/>
-      </main>
-      <DataDialog/>
+      <div on.paste={hear_paste(event)}><Desk/><DataDialog/></div>
     </uploads.DropZone>
     <toasts.ToastList/>
     <tooltips.Tooltips/>
   </div>
+}
+
+view Desk() {
+  <main>
+    <Masthead/>
+    <div class="desk">
+      <div class="column"><Workbench/><FormulaPanel/><RowsPanel/></div>
+      <div class="column"><Scoreboard/><SplitPanel/></div>
+    </div>
+    <Method/>
+  </main>
 }

@@ -1,5 +1,6 @@
 import test_tabs { css, open_tab }
-import ./helpers { are_near, drawn }
+import ./helpers { add_knot, are_near, drawn, hold, knot_x, open_with, x_axis }
+import ./rules/curve { Point }
 import ./rules/reference { predict }
 import ./state/examples { Example }
 
@@ -25,4 +26,19 @@ test "once the example's first knot is on the true corner, its second isn't earn
   expect tab.texts(css(".verdict")) == ["Useful", "Not earned"]
   tab.click("Reveal the truth")
   expect tab.is_visible("The true trend has one corner, at week 44. Any other bend is noise.")
+}
+
+test "five thousand rows can be pasted and dragged through" {
+  set_time_limit(120s)
+  tab = open_with(List.filled_by(5001, i => {
+    x = F64(i) / 125.0
+    Point { x, y: (x - 20.0).abs() + F64(i * i % 11) }
+  }))
+
+  for x in [10.0, 25.0, 35.0] { add_knot(tab, x) }
+  hold(tab, 10.0, 11.0)
+  expect knot_x(tab, "A") == 11.0
+  axis = x_axis(tab)
+  for x in 11..=20 { tab.point_at(css("#trend"), axis.pixel(F64(x)), 150.0) }
+  expect tab.texts(css(".verdict")) == ["Useful", "Not earned", "Not earned"]
 }

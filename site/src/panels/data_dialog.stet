@@ -10,18 +10,39 @@ import ../text/refusals { explain }
 
 const most_lines_listed = 4
 
+// Far more than this would freeze the tab.
+const most_lines = 25_000
+
 var is_open = false
 
 // This outlasts the dialog, so a stray click outside it loses nothing.
 var draft = ""
 var keeps_knots = false
-var is_file_unreadable = false
 
-pub fn show() { @is_open = true }
+// Why the latest file or paste never reached the field.
+var complaint = ""
+
+pub fn show() { (@is_open, @complaint) = (true, "") }
+
+fn is_too_long(text: Str) -> Bool { text.lines().size > most_lines }
 
 pub fn show_text(text: Str) {
-  (@draft, @keeps_knots, @is_file_unreadable) = (text, false, false)
   show()
+  if is_too_long(text) {
+    @complaint = "That's over {most_lines.with_commas()} lines, too many to refit as you drag."
+  } else {
+    (@draft, @keeps_knots) = (text, false)
+  }
+}
+
+pub fn hear_paste(paste: TextEvent) {
+  if paste.text.is_blank() { return }
+
+  // A spreadsheet copies a picture of the cells with their text, and the drop zone would open that.
+  paste.stop_propagation()
+  if paste.in_text_field and not is_too_long(paste.text) { return }
+  paste.prevent_default()
+  show_text(paste.text)
 }
 
 pub action show_file(files: List<File>) {
@@ -32,7 +53,7 @@ pub action show_file(files: List<File>) {
   if await Files.read_text(file) is some(text) {
     show_text(text)
   } else {
-    @is_file_unreadable = true
+    @complaint = "That file isn't UTF-8 text. Paste its cells instead."
   }
 }
 
@@ -62,15 +83,20 @@ view DataForm() {
 
   fn accept() {
     session.open(@setup)
-    (@draft, @keeps_knots, @is_file_unreadable, @is_open) = ("", false, false, false)
+    (@draft, @keeps_knots, @is_open) = ("", false, false)
   }
 
-  <form on.submit={accept()}>
+  <form on.submit={accept()} on.paste={hear_paste(event)}>
     <h2>"Your data"</h2>
     <p class="muted">
       "Paste two columns, x and then y. A first line of words names the axes. Nothing leaves this browser."
     </p>
-    <code_view.CodeField aria-label="Pairs of numbers" autofocus value={edit @draft}/>
+    <code_view.CodeField
+      aria-label="Pairs of numbers"
+      autofocus
+      value={edit @draft}
+      on.input={@complaint = ""}
+    />
     <div class="row">
       <uploads.FileButton
         class="small"
@@ -93,9 +119,7 @@ view DataForm() {
       </label>
     </div>
     <div class="findings" role="status">
-      if @is_file_unreadable {
-        <p class="danger">"That file isn't UTF-8 text. Paste its cells instead."</p>
-      }
+      if not @complaint.is_empty() { <p class="danger">{@complaint}</p> }
       <Findings reading={@reading}/>
       if not @draft.is_blank() and @problem is some(problem) { <p class="danger">{problem}</p> }
     </div>

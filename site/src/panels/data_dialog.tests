@@ -51,3 +51,11 @@ test "an example opens from the menu" {
   tab.click("A sunflower's growth")
   expect tab.has_text(css("figcaption"), "Height (cm) against Day")
 }
+
+test "a paste that would freeze the tab is turned away, even in the field" {
+  tab = open_tab("/")
+  tab.paste(css("h1"), "1,2")
+  tab.paste("Pairs of numbers", "1,2\n".repeat(500_001))
+  expect tab.has_text(css(".findings"), "That's over 25,000 lines")
+  expect tab.value("Pairs of numbers") == "1,2"
+}

@@ -7,8 +7,6 @@ import ../text/numbers { round_values }
 import ./knots
 import ./session
 
-const most_places = 200.0
-
 // Scoring about this many rows between frames keeps the page responsive on large data.
 const rows_per_frame = 12_000
 
@@ -50,6 +48,7 @@ task try_each_place {
   trial = @probe else return
   error_without = error_of(trial.others) else return
   places_per_frame = max(rows_per_frame / session.study.rows.size, 1)
+  most_places = if session.study.rows.size <= 1000 { 200.0 } else { 80.0 }
   var runs: List<List<Point>> = [[]]
   for i, x in round_values(knots.least_x, knots.most_x, most_places) {
     if (i + 1) % places_per_frame == 0 { _ = await Window.next_frame() }
