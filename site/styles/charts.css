@@ -56,7 +56,7 @@
 .knot .bead { fill: var(--verdict); stroke: var(--card); stroke-width: 2; transition: fill 0.15s; }
 .knot text { font-size: 12px; font-weight: 700; text-anchor: middle; }
 .knot .letter { fill: var(--card); }
-.knot .place { fill: var(--verdict); stroke: var(--card); stroke-width: 5; paint-order: stroke; }
+.knot :is(.place, .tag) { fill: var(--verdict); stroke: var(--card); stroke-width: 5; paint-order: stroke; }
 .knot .halo { fill: var(--verdict); fill-opacity: 0; transition: fill-opacity 0.15s; }
 .knot:is(:hover, .selected) .halo { fill-opacity: 0.18; }
 .knot:focus-visible .halo { stroke: var(--ring); stroke-width: 2; }

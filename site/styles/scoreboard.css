@@ -47,3 +47,5 @@
 .pips { display: flex; gap: 4px; }
 .pips i { width: 9px; height: 9px; border: 1.5px solid var(--input); border-radius: 50%; }
 .pips .helped { border-color: var(--verdict); background: var(--verdict); }
+
+.slopes { color: var(--muted-foreground); font-size: 0.8rem; }

@@ -73,6 +73,16 @@ pub view KnotHandle(score: Score, plane: Plane) {
     />
     <line class="guide" x1={@x} x2={@x} y1={plane.y.end} y2={plane.y.start}/>
     <text class="place" x={@x} y={plane.y.start - 7.0}>{exact(@knot.x)}</text>
+    // On a phone the cards are out of sight, so the verdict is on the chart too.
+    if session.selected == @knot.id {
+      <text
+        class="tag"
+        x={min(@x, plane.x.end - 45.0)}
+        y={if @y < 50.0 { @y + 36.0 } else { 14.0 }}
+      >
+        {score.verdict.label}
+      </text>
+    }
     <g transform="translate({@x} {@y})">
       <circle class="halo" r="21"/>
       match @joint {

@@ -17,6 +17,17 @@ fn reason(score: Score) -> Text {
   }
 }
 
+fn slopes(knot: Knot) -> Text {
+  pieces = session.study.curve.pieces.filter(piece => piece.end == knot.x or piece.start == knot.x)
+  [before, after] =
+    pieces.map(piece => figure(piece.slope_at(knot.x, session.noise))) else return ""
+  if before == after {
+    "The slope here is {before}."
+  } else {
+    "The slope turns from {before} to {after}."
+  }
+}
+
 // The chart shows a refusal, but it may be scrolled out of sight by the time that a card is used.
 fn repeat_refusal() {
   if session.refusal is some(refusal) { toasts.show(explain(refusal), kind: :error) }
@@ -44,6 +55,7 @@ pub view KnotCard(score: Score) {
     </header>
     <p class="reason">{reason(score)}</p>
     <Comparison score={score}/>
+    <p class="slopes">{slopes(@knot)}</p>
     <footer>
       <label>
         "at"

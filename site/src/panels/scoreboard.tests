@@ -29,6 +29,7 @@ test "a knot that only fits noise isn't earned, and can be removed" {
   add_knot(tab, 10.0)
   expect tab.texts(css(".verdict")) == ["Useful", "Not earned"]
   expect tab.texts(css(".knot.useful .letter")) == ["A"]
+  expect tab.texts(css(".knot .tag")) == ["Not earned"]
   expect tab.texts(css(".reason"))[1].starts_with("It raises the withheld error by")
   tab.click("Remove B")
   expect shows_fit(tab, ".trend", noisy_valley(), corner_at(20.0))
@@ -39,6 +40,7 @@ test "once the fit is exact, another knot changes nothing" {
   add_knot(tab, 20.0)
   add_knot(tab, 30.0)
   expect tab.texts(css(".total")) == ["0", "0"]
+  expect tab.texts(css(".slopes")) == ["The slope turns from −2 to 1.", "The slope here is 1."]
   expect tab.texts(css(".reason"))[1] == "It doesn't change the withheld error."
 }
 

@@ -7,6 +7,15 @@ pub fn Polynomial.at(self, t: F64) -> F64 {
   total
 }
 
+pub fn Polynomial.slope_at(self, t: F64) -> F64 {
+  var total = 0.0
+  for power in reverse 1..@coefficients.size {
+    total = total * t + F64(power) * @coefficients[power]
+  }
+
+  total
+}
+
 // Adds `other` × `factor` × t to the power of `raise`.
 pub fn Polynomial.add(edit self, other: Polynomial, factor: F64, raise: Size = 0) {
   while @coefficients.size < other.coefficients.size + raise { @coefficients.push(0.0) }
@@ -20,4 +29,5 @@ test "adding a multiple of another, raised by a power" {
   sum.add(Polynomial { coefficients: [2.0, -1.0] }, 3.0, raise: 1)
   expect sum.coefficients == [1.0, 6.0, -3.0]
   expect sum.at(3.0) == -8.0
+  expect sum.slope_at(3.0) == -12.0
 }
