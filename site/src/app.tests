@@ -42,3 +42,11 @@ test "five thousand rows can be pasted and dragged through" {
   for x in 11..=20 { tab.point_at(css("#trend"), axis.pixel(F64(x)), 150.0) }
   expect tab.texts(css(".verdict")) == ["Useful", "Not earned", "Not earned"]
 }
+
+test "the page fits a phone" {
+  tab = open_tab("/")
+  tab.resize(360, 740)
+  tab.click("Cubic")
+  tab.click("Show the table")
+  expect not tab.overflows_horizontally(css("html"))
+}

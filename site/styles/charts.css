@@ -1,4 +1,5 @@
 #charts { --dot-size: 6.5px; display: grid; grid-template-columns: minmax(0, 1fr); gap: 0.5rem; }
+@media (max-width: 40rem) { #charts { --dot-size: 4.5px; } }
 #charts.crowded { --dot-size: 3.5px; }
 #charts figure { position: relative; margin: 0; }
 #charts figcaption { margin: 0; color: var(--muted-foreground); font-size: 0.82rem; overflow-wrap: anywhere; }
@@ -12,6 +13,7 @@
 
 .dots { stroke: var(--dot); stroke-width: var(--dot-size); opacity: 0.6; }
 .trend { stroke: var(--chart-1); stroke-width: 3; }
+.trend.faded { opacity: 0.25; }
 .ghost-line { stroke: var(--foreground); stroke-width: 1.5; stroke-dasharray: 5 5; opacity: 0.55; }
 .fold-line { stroke: var(--withheld); stroke-width: 2; }
 .withheld-dots { stroke: var(--withheld); stroke-width: calc(var(--dot-size) * 1.5); }

@@ -26,3 +26,5 @@
 
 .method h2 { margin-bottom: 0.3rem; font-size: 1.1rem; }
 .method p { color: var(--muted-foreground); }
+
+.rows { --background: var(--card); max-height: 26rem; }

@@ -19,6 +19,7 @@ pub view TrendPlot(x: Scale, width: F64) {
   live height = if width < 520.0 { 280.0 } else { 330.0 }
   live points = session.dataset.points
   live plane = Plane { x, y: covering(@points.map(point => point.y), 0.08, @height - 24.0, 6.0) }
+  live dots = @plane.dots(@points)
   live ghost = line_without_selected()
 
   // If a handle changed its place in the document as it passed another, it would lose the pointer.
@@ -54,13 +55,20 @@ pub view TrendPlot(x: Scale, width: F64) {
       if session.refusal is some(:too_few_points(stretch, _)) {
         <RefusedPiece stretch={stretch} plane={@plane}/>
       }
-      <path class="dots" d={@plane.dots(@points)}/>
-      if @ghost is some(curve) { <path class="ghost-line" d={@plane.trace(curve)}/> }
-      <path class="trend" d={@plane.trace(session.study.curve)}/>
-      if spotlight.fold is some(fold) {
-        <path class="fold-line" d={@plane.trace(session.study.round.curves[fold])}/>
-        <path class="withheld-dots" d={@plane.dots(spotlight.in_fold(@points))}/>
-      }
+      // An inner svg cuts the lines off at the axis.
+      <svg height={@plane.y.start}>
+        <path class="dots" d={@dots}/>
+        if @ghost is some(curve) { <path class="ghost-line" d={@plane.trace(curve)}/> }
+        <path
+          class="trend"
+          class.faded={spotlight.fold is not none}
+          d={@plane.trace(session.study.curve)}
+        />
+        if spotlight.fold is some(fold) {
+          <path class="fold-line" d={@plane.trace(session.study.round.curves[fold])}/>
+          <path class="withheld-dots" d={@plane.dots(spotlight.in_fold(@points))}/>
+        }
+      </svg>
       for score in @scores key score.knot.id { <KnotHandle score={score} plane={@plane}/> }
     </svg>
     <div role="status">

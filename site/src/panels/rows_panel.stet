@@ -5,7 +5,7 @@ import icons { Icon }
 import extra/data_table
 import ../rules/study { Study }
 import ../state/session
-import ../text/numbers { exact, magnitude, rounded }
+import ../text/numbers { exact, magnitude, padded }
 
 data Entry {
   row: Int,
@@ -72,22 +72,22 @@ view RowsTable() {
     data_table.column("fold", "Fold"),
     data_table.column("withheld_error", "Withheld error"),
   ]
-  live table = data_table.table(entries(session.study), entry => "{entry.row}", @columns)
+  live table =
+    data_table.table(entries(session.study), entry => "{entry.row}", @columns, is_paged: false)
 
   // Digits far below the line's own error would mean nothing.
   live power = magnitude(max(session.study.round.error(), session.noise * 1000.0)) - 2
 
-  <data_table.Table table={@table} label="Rows" cards={false}>
+  <data_table.Table table={@table} label="Rows" cards={false} class="rows">
     view cell(entry, field) {
       match field {
         "x" => "{exact(entry.x)}"
         "y" => "{exact(entry.y)}"
-        "fitted" => "{exact(rounded(entry.fitted, @power))}"
-        "fitting_error" => "{exact(rounded(entry.fitting_error, @power))}"
-        "withheld_error" => "{exact(rounded(entry.withheld_error, @power))}"
+        "fitted" => "{padded(entry.fitted, @power)}"
+        "fitting_error" => "{padded(entry.fitting_error, @power)}"
+        "withheld_error" => "{padded(entry.withheld_error, @power)}"
         else => "{@table.cell_text(entry, field)}"
       }
     }
   </data_table.Table>
-  <data_table.Footer table={@table}/>
 }

@@ -9,12 +9,15 @@ test "the table and the download have each row's fit and errors" with test_tabs 
   folds = deal(points, 1).map(row => row.fold + 1)
   tab = open_with(points)
   tab.click("Show the table")
-  wanted = ["1 2 12 11 1 {folds[0]} 6", "2 0 0 −1 1 {folds[1]} 6", "3 1 3 5 −2 {folds[2]} −3"]
-  expect tab.texts(css("tbody tr")) == wanted
+  expect tab.texts(css("tbody tr")).filter(row => not row.is_empty()) == [
+    "1 2 12 11.00 1.00 {folds[0]} 6.00",
+    "2 0 0 −1.00 1.00 {folds[1]} 6.00",
+    "3 1 3 5.00 −2.00 {folds[2]} −3.00",
+  ]
 
   tab.click("Download CSV")
   lines = csv.rows(tab.downloads()[0].text(), ',')
   expect lines[0].join(" ") == "row x y fitted fitting_error fold withheld_error"
   expect lines[1..].map(cells => cells.map(cell => exact(number(cell).round_to(9))).join(" "))
-    == wanted
+    == ["1 2 12 11 1 {folds[0]} 6", "2 0 0 −1 1 {folds[1]} 6", "3 1 3 5 −2 {folds[2]} −3"]
 }

@@ -38,6 +38,15 @@ pub fn exact(number: F64) -> Text {
   text
 }
 
+// Rounds to a power of ten, and keeps the zeros at the end, so that a column lines up.
+pub fn padded(number: F64, power: Int) -> Text {
+  text = exact(rounded(number, power))
+  if not (-12 <= power < 0) or text.has('e') { return text }
+  (whole, fraction) = text.cut('.')
+  decimals = fraction else ""
+  "{whole}.{decimals}{"0".repeat(max(-power - decimals.size, 0))}"
+}
+
 // Writes four significant digits.
 pub fn figure(number: F64) -> Text { exact(rounded(number, magnitude(number) - 3)) }
 
@@ -54,3 +63,4 @@ expect rounded(1e30, -5) == 1e30
 expect [2024.0, -12345.5, -0.0].map(exact) == ["2024", "−12,345.5", "0"]
 expect [0.0123456, 98765.0, 0.1 + 0.2].map(figure) == ["0.01235", "98,770", "0.3"]
 expect [3.0, 5.0, 4.001].map(error => percent_apart(error, 4.0)) == ["25.0%", "25.0%", "under 0.1%"]
+expect [43.0, -0.196, -0.001].map(number => padded(number, -2)) == ["43.00", "−0.20", "0.00"]
