@@ -1,5 +1,5 @@
-import test_tabs { css, open_tab }
-import ./helpers { add_knot, are_near, drawn, hold, knot_x, open_with, x_axis }
+import test_tabs { becomes_true, css, open_tab, wait }
+import ./helpers { add_knot, are_near, drawn, hold, knot_x, noisy_valley, open_with, x_axis }
 import ./rules/curve { Point }
 import ./rules/reference { predict }
 import ./state/examples { Example }
@@ -49,4 +49,31 @@ test "the page fits a phone" {
   tab.click("Cubic")
   tab.click("Show the table")
   expect not tab.overflows_horizontally(css("html"))
+}
+
+test "awkward data never puts nonsense on the page" {
+  set_time_limit(120s)
+  (x_step, y_step, y_level) = each(
+    (1.0, 0.0, 0.0),
+    (1.0, 0.0, 0.1),
+    (1e50, 1e50, 0.0),
+    (1e-50, 1e-50, 0.0),
+    (-8.64e7, 1.0, 1e12),
+  )
+  tab = open_with(noisy_valley()
+    .map(point => Point { x: point.x * x_step, y: y_level + point.y * y_step }))
+  expect becomes_true(1s, () => tab.is_enabled(css(".lowest")))
+  tab.click(css(".lowest"))
+  tab.click("Cubic")
+  tab.click("Show the table")
+  tab.click("Fold 5")
+  wait(1s)
+  expect tab.count(css(".knot")) == 1 and tab.count(css("[d*=NaN], [points*=NaN], [y1*=NaN]")) == 0
+  words = tab.texts(css("main"))[0].lower_ascii()
+  expect not words.contains("nan") and not words.contains("inf")
+}
+
+test "random use never panics" {
+  set_time_limit(120s)
+  open_tab("/").run_random_steps(80)
 }

@@ -86,3 +86,23 @@ test "the dashed line is the fit without the selected knot" {
   tab.focus(css("[aria-label='Knot A']"))
   expect shows_fit(tab, ".ghost-line", valley(), corner_at(25.0))
 }
+
+test "a second finger takes over, and the first knot stays where it was left" {
+  tab = with_knot_at(10.0)
+  add_knot(tab, 30.0)
+  (chart, axis) = (css("#trend"), x_axis(tab))
+  tab.finger_down(chart, axis.pixel(10.0), 150.0)
+  tab.finger_move(chart, axis.pixel(15.0), 150.0)
+  tab.finger_down(chart, axis.pixel(30.0), 150.0, finger: 2)
+  tab.finger_up()
+  tab.finger_move(chart, axis.pixel(25.0), 150.0, finger: 2)
+  tab.finger_up(finger: 2)
+  expect knot_x(tab, "A") == 15.0 and knot_x(tab, "B") == 25.0
+}
+
+test "a position that's typed but not entered survives a click on Smooth" {
+  tab = with_knot_at(10.0)
+  tab.type("Position of A", "18")
+  tab.click("Smooth")
+  expect tab.attribute(css(".knot"), "aria-valuetext")?.starts_with("18, Smooth") == true
+}

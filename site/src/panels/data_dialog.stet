@@ -91,14 +91,18 @@ view DataForm() {
     <p class="muted">
       "Paste two columns, x and then y. A first line of words names the axes. Nothing leaves this browser."
     </p>
+    // The field's own way out is Escape and then Tab, but here Escape closes the dialog.
     <code_view.CodeField
       aria-label="Pairs of numbers"
       autofocus
+      indent=""
+      on.keydown.tab.prevent={Window.focus("open-file")}
       value={edit @draft}
       on.input={@complaint = ""}
     />
     <div class="row">
       <uploads.FileButton
+        id="open-file"
         class="small"
         accept=".csv,.tsv,.txt"
         multiple={false}

@@ -59,3 +59,10 @@ test "a paste that would freeze the tab is turned away, even in the field" {
   expect tab.has_text(css(".findings"), "That's over 25,000 lines")
   expect tab.value("Pairs of numbers") == "1,2"
 }
+
+test "the keys alone can get from the field to the button" {
+  tab = open_tab("/")
+  tab.paste(css("h1"), "1,2\n3,4\n5,9")
+  for _ in 0..4 { tab.press("tab") }
+  expect tab.is_focused("Use this data")
+}

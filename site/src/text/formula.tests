@@ -2,6 +2,7 @@ import ../rules/curve { Point }
 import ../rules/fit { fit }
 import ../rules/model { Joint, Knot, Model, Shape }
 import ../rules/reference { scatter }
+import ./reading { read_pairs }
 
 // This falls by 2 up to x = 0, is 1 + x² up to 4, and then is 17 − 3(x − 4).
 fn three_pieces() -> Curve {
@@ -73,4 +74,13 @@ test "the written code gives the fitted line, at any scale" (
     y = evaluate(code[if point.x < middle + 0.1 * width { 0 } else { 1 }], point.x)
     expect y?.is_near(curve.at(point.x), 1e-7) == true
   }
+}
+
+test "whatever scale can be pasted, the formula is finite" {
+  (x_power, y_power) = (each(-300, -120, -59, 58), each(-320, 0, 58))
+  text = List.filled_by(9, i => "{i + 1}e{x_power} {i * i % 5}e{y_power}").join("\n")
+  points = read_pairs(text).dataset.points
+  if points.is_empty() { return }
+  code = write(fit(points, Model { shape: :cubic }), :python).lower_ascii()
+  expect not code.contains("inf") and not code.contains("nan")
 }

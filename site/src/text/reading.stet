@@ -6,6 +6,9 @@ import ./notation { Comma, Notation, guess }
 // Scoring takes fourth powers of the errors, which would overflow not far beyond this.
 const largest_number = 1e60
 
+// The formula divides by the cube of a distance in x, which would do the same below this.
+const smallest_x = 1e-60
+
 pub data Dataset { x_name: Text = "x", y_name: Text = "y", points: List<Point> = [] }
 pub data Skipped { key line: Size, reason: Text }
 
@@ -55,7 +58,9 @@ fn starts_like_number(cell: Str) -> Bool {
 fn read_point(cells: [Text], style: Notation) -> Point {
   [x, y] = cells
     else fail Unreadable { reason: "it has {cells.size.with_noun("value", "values")}, not two" }
-  Point { x: read_number(x, style), y: read_number(y, style) }
+  point = Point { x: read_number(x, style), y: read_number(y, style) }
+  if 0.0 < point.x.abs() < smallest_x { fail Unreadable { reason: "its x is too close to zero" } }
+  point
 }
 
 fn read_number(cell: Str, style: Notation) -> F64 {

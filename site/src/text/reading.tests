@@ -53,3 +53,7 @@ test "a dataset reads back from its own text" {
   dataset = read_pairs("Day, local\tSize (\")\n1,5\t1e-9\n-2\t0,1").dataset
   expect dataset.points.size == 2 and read_pairs(dataset.to_text()).dataset == dataset
 }
+
+test "an x that would overflow the formula is left out, though a tiny y is fine" {
+  expect pairs_in("1e-300 1\n0 1e-300") == [(0.0, 1e-300)]
+}
