@@ -10,6 +10,7 @@
 .axis line { stroke: var(--border); }
 .x-axis line { stroke: var(--input); }
 .axis text { fill: var(--muted-foreground); font-size: 11.5px; font-variant-numeric: tabular-nums; }
+.y-axis text { stroke: var(--card); stroke-width: 6; paint-order: stroke; }
 
 .dots { stroke: var(--dot); stroke-width: var(--dot-size); opacity: 0.6; }
 .trend { stroke: var(--chart-1); stroke-width: 3; }

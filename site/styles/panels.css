@@ -1,8 +1,7 @@
 .data-dialog { --code-min-height: 12rem; --code-max-height: 12rem; width: 38rem; }
 .findings { min-height: 2.8rem; overflow-wrap: anywhere; }
 
-.folds { display: grid; grid-template-columns: repeat(5, 1fr); gap: 0.3rem; }
-.folds button { padding-inline: 0; }
+.fold-note { color: var(--withheld); }
 .folds [aria-pressed="true"] { background: var(--withheld); color: var(--card); }
 
 .piecewise { display: flex; gap: 0.6rem; font-family: var(--font-heading); font-size: 1.15rem; }
@@ -27,4 +26,4 @@
 .method h2 { margin-bottom: 0.3rem; font-size: 1.1rem; }
 .method p { color: var(--muted-foreground); }
 
-.rows { --background: var(--card); max-height: 26rem; }
+.rows { max-height: 26rem; }

@@ -25,7 +25,7 @@
 .knot-card :is(header, footer) > :last-child { margin-inline-start: auto; }
 .knot-card h3 { font: 700 0.95rem var(--font-sans); }
 .knot-card label { color: var(--muted-foreground); font-weight: 400; }
-.knot-card input { width: 7.5rem; min-height: 1.9rem; padding-block: 0; }
+.knot-card input { width: 100%; max-width: 9rem; min-height: 1.9rem; padding-block: 0; }
 
 .verdict {
   padding: 0.1rem 0.55rem;

@@ -6,11 +6,11 @@ pub view Grid(plane: Plane, gap: F64) {
   <g class="axis y-axis">
     for i, tick in plane.y.ticks(gap) key i {
       <line x1={plane.x.start} x2={plane.x.end} y1={tick.pixel} y2={tick.pixel}/>
-      // A label that's too long for the margin sits on its line, where it won't be cut off.
+      // A label that's too long for the margin runs into the plot, so that it isn't cut off.
       if tick.label.char_count() <= 6 {
         <text x={plane.x.start - 7.0} y={tick.pixel} dy="4" text-anchor="end">{tick.label}</text>
       } else {
-        <text x="0" y={tick.pixel} dy="-3">{tick.label}</text>
+        <text x="0" y={tick.pixel} dy="4">{tick.label}</text>
       }
     }
   </g>

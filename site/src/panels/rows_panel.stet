@@ -64,12 +64,12 @@ pub view RowsPanel() {
 
 view RowsTable() {
   live columns = [
-    data_table.column("row", "Row"),
+    data_table.column("row", "Row", width: 80),
     data_table.column("x", session.dataset.x_name),
     data_table.column("y", session.dataset.y_name),
     data_table.column("fitted", "Fitted"),
     data_table.column("fitting_error", "Fitting error"),
-    data_table.column("fold", "Fold"),
+    data_table.column("fold", "Fold", width: 80),
     data_table.column("withheld_error", "Withheld error"),
   ]
   live table =

@@ -3,6 +3,7 @@ import ../chart/charts { Charts }
 import ../rules/model { Shape }
 import ../state/knots
 import ../state/session
+import ./fold_picker { FoldNote, FoldPicker }
 
 pub view Workbench() {
   <section class="panel workbench" aria-label="Charts">
@@ -21,6 +22,7 @@ pub view Workbench() {
           }
         </div>
       </div>
+      <FoldPicker/>
       if not session.story.is_empty() {
         <div class="row">
           <span class="muted">"This data is made up."</span>
@@ -31,6 +33,7 @@ pub view Workbench() {
         </div>
       }
     </div>
+    <FoldNote/>
     <Charts/>
   </section>
 }

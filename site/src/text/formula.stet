@@ -33,11 +33,12 @@ pub fn write(curve: Curve, language: Language) -> Text {
 
 fn condition(curve: Curve, index: Int) -> Text {
   piece = curve.pieces[index]
+  (start, end) = (numeral(piece.start, :math), numeral(piece.end, :math))
   match (index == 0, index == curve.pieces.size - 1) {
     (true, true) => "all x"
-    (true, false) => "x < {piece.end}"
-    (false, true) => "x ≥ {piece.start}"
-    (false, false) => "{piece.start} ≤ x < {piece.end}"
+    (true, false) => "x < {end}"
+    (false, true) => "x ≥ {start}"
+    (false, false) => "{start} ≤ x < {end}"
   }
 }
 
@@ -84,11 +85,26 @@ fn expression(piece: Piece, language: Language, tolerance: F64) -> Text {
     coefficient = rounded(in_t / reach, magnitude(tolerance / reach))
     if coefficient == 0.0 { continue }
     sign = if coefficient < 0.0 { "-" } else { "+" }
-    text.add(if text.is_empty() { "{coefficient}" } else { " {sign} {coefficient.abs()}" })
+    if not text.is_empty() { text.add(" {sign} ") } else if coefficient < 0.0 { text.add(sign) }
+    text.add(numeral(coefficient.abs(), language))
     if power > 0 { text.add(times_power(piece.start, power, language)) }
   }
 
   if text.is_empty() { "0" } else { text }
+}
+
+// In math, 8e−16 would read as a subtraction.
+fn numeral(number: F64, language: Language) -> Text {
+  text = "{number}"
+  if language != :math { return text }
+  (digits, some(_)) = text.cut('e') else return text
+  "{digits}×10{raised(magnitude(number))}"
+}
+
+fn raised(power: Int) -> Text {
+  if power < 0 { return "⁻{raised(-power)}" }
+  digit = ["⁰", "¹", "²", "³", "⁴", "⁵", "⁶", "⁷", "⁸", "⁹"][power % 10]
+  if power < 10 { digit } else { "{raised(power / 10)}{digit}" }
 }
 
 fn times_power(origin: F64, power: Int, language: Language) -> Text {
@@ -96,11 +112,11 @@ fn times_power(origin: F64, power: Int, language: Language) -> Text {
   base = if origin == 0.0 {
     "{language.variable}"
   } else {
-    "({language.variable} {sign} {origin.abs()})"
+    "({language.variable} {sign} {numeral(origin.abs(), language)})"
   }
 
   match language {
-    :math => base + ["", "", "²", "³"][power]
+    :math => if power == 1 { base } else { base + raised(power) }
     _ if power == 1 => "*{base}"
     :python => "*{base}**{power}"
     :spreadsheet | :r => "*{base}^{power}"

@@ -84,3 +84,5 @@ test "whatever scale can be pasted, the formula is finite" {
   code = write(fit(points, Model { shape: :cubic }), :python).lower_ascii()
   expect not code.contains("inf") and not code.contains("nan")
 }
+
+expect numeral(8.5e-16, :math) == "8.5×10⁻¹⁶" and numeral(8.5e-16, :r) == "8.5e-16"
