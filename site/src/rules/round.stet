@@ -17,7 +17,7 @@ pub spec fn is_fair(round: Round, rows: [Row], model: Model) -> Bool {
   round.curves.size == fold_count
     and round.errors.size == rows.size
     and every fold in 0..fold_count {
-      if fit(kept(rows, fold), model) returns curve { identical(round.curves[fold], curve) }
+      fit(kept(rows, fold), model) returns curve and identical(round.curves[fold], curve)
     }
     and every i, row in rows {
       identical(round.errors[i], row.point.y - round.curves[row.fold].at(row.point.x))

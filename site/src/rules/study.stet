@@ -28,10 +28,9 @@ pub type Study {
   }
 
 spec fn is_honest(score: Score, rows: [Row], model: Model, round: Round) -> Bool {
-  if score.verdict == :useful
-      and cross_validate(rows, model.without(score.knot.id)) returns without {
-    round.error() < without.error()
-  }
+  if score.verdict != :useful { return true }
+  cross_validate(rows, model.without(score.knot.id)) returns without
+    and round.error() < without.error()
 }
 
 pub fn Study.new(take rows: List<Row>, take model: Model) -> Study fails Refusal {
