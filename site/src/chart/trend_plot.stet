@@ -32,7 +32,7 @@ pub view TrendPlot(x: Scale, width: F64) {
     <figcaption class="bar">
       <span><b>{session.dataset.y_name}</b>" against "<b>{session.dataset.x_name}</b></span>
       if session.selected_knot is some(knot) {
-        <span class="ghost-key wide-only">"without {knot.letter()}"</span>
+        <span class="ghost-key">"without {knot.letter()}"</span>
       }
       <span>"Drag a knot to move it, or click the chart to add one."</span>
     </figcaption>
