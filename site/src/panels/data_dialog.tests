@@ -66,3 +66,16 @@ test "the keys alone can get from the field to the button" {
   for _ in 0..4 { tab.press("tab") }
   expect tab.is_focused("Use this data")
 }
+
+test "edited data keeps the knots, unless they no longer have enough points" {
+  tab = open_tab("/")
+  tab.click("Paste data")
+  tab.click("Edit the current data")
+  tab.click("Use this data")
+  expect tab.texts(css(".knot .place")) == ["39", "82"]
+
+  tab.paste(css("h1"), "1,2\n3,4\n5,9")
+  tab.click("Keep the knots")
+  expect tab.has_text(css(".findings"), "Too few points between 39 and 82.")
+  expect tab.is_disabled("Use this data")
+}
