@@ -13,4 +13,11 @@ test "the formula follows the knot, and can be copied in each form" with test_ta
   tab.click("Spreadsheet")
   tab.click(css(".formula [role=tabpanel] button"))
   expect tab.copied() == "=IF(A2 < 20, 50 - 2*A2, 10 + 1*(A2 - 20))"
+  tab.click("Python")
+  tab.click(css(".formula [role=tabpanel] button"))
+  expect tab.copied()
+    == "def trend(x):\n    if x < 20:\n        return 50 - 2*x\n    return 10 + 1*(x - 20)"
+  tab.click("R")
+  tab.click(css(".formula [role=tabpanel] button"))
+  expect tab.copied() == "trend <- function(x)\n  ifelse(x < 20, 50 - 2*x,\n  10 + 1*(x - 20))"
 }

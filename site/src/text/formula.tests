@@ -2,6 +2,7 @@ import ../rules/curve { Point }
 import ../rules/fit { fit }
 import ../rules/model { Joint, Knot, Model, Shape }
 import ../rules/reference { scatter }
+import ./calculator { calculate }
 import ./reading { read_pairs }
 
 // This falls by 2 up to x = 0, is 1 + x² up to 4, and then is 17 − 3(x − 4).
@@ -39,28 +40,25 @@ test "in each language" {
   ]
 }
 
+test "a cubic has all three powers, in each language" {
+  points =
+    List.filled_by(6, t => Point { x: F64(t + 1), y: F64(5 - 4 * t + 3 * t * t - 2 * t.pow(3)) })
+  curve = fit(points, Model { shape: :cubic })
+  expect Language.all.map(language => write(curve, language)) == [
+    "y = 5 − 4(x − 1) + 3(x − 1)² − 2(x − 1)³   for all x",
+    "=5 - 4*(A2 - 1) + 3*(A2 - 1)^2 - 2*(A2 - 1)^3",
+    "def trend(x):\n    return 5 - 4*(x - 1) + 3*(x - 1)**2 - 2*(x - 1)**3",
+    "trend <- function(x)\n  5 - 4*(x - 1) + 3*(x - 1)^2 - 2*(x - 1)^3",
+  ]
+}
+
 test "a flat line is just its height" {
   y = each(0.0, 1234.56789)
   curve = fit(List.filled_by(9, x => Point { x: F64(x), y }), Model { shape: :cubic })
   expect write(curve, :math) == "y = {y}   for all x"
 }
 
-// Works out an expression such as "1 - 2*(x - 3)**2", as Python would.
-fn evaluate(code: Str, x: F64) -> F64? {
-  terms =
-    code.replace("(x - ", "(-").replace("(x + ", "(").replace(" - ", " + -").replace("**", "*")
-  var total = 0.0
-  for term in terms.split_text(" + ") {
-    parts = term.replace("(", "").replace(")", "").split('*').list().map(part => Text(part))
-    base = if parts.size > 1 { x + (try parts[1].to_float()) } else { 1.0 }
-    power = if parts.size > 2 { try parts[2].to_int() } else { 1 }
-    total += (try parts[0].to_float()) * base.powi(power)
-  }
-
-  total
-}
-
-test "the written code gives the fitted line, at any scale" (
+test "each form of the formula gives the fitted line, at any scale" (
   seed: u16,
   shape: Shape,
   joint: Joint,
@@ -68,11 +66,21 @@ test "the written code gives the fitted line, at any scale" (
   (middle, width, level) =
     each((0.0, 1.0, 0.0), (2010.0, 15.0, 1e6), (1.7e12, 1e9, -5.0), (0.0, 1e-7, 0.0))
   points = scatter(seed).map(point => Point { x: middle + point.x * width, y: level + point.y })
-  curve = fit(points, Model { shape, knots: [Knot { id: 0, x: middle + 0.1 * width, joint }] })
-  code = expressions(curve, :python)
-  for point in points {
-    y = evaluate(code[if point.x < middle + 0.1 * width { 0 } else { 1 }], point.x)
-    expect y?.is_near(curve.at(point.x), 1e-7) == true
+  var model = Model { shape }
+  for id, place in [0.1, -0.45, 0.6][..each(0, 1, 3)] {
+    model = model.placing(Knot { id, x: middle + place * width, joint })
+  }
+
+  curve = fit(points, model)
+  xs = points.map(point => point.x) + model.knots.map(knot => knot.x)
+  heights = xs.map(x => curve.at(x)).sorted()
+  for language in Language.all {
+    // Math is for reading, so each of its four terms is rounded to four digits of the line's range.
+    tolerance = if language == :math { (heights[xs.size - 1] - heights[0]) * 4e-4 } else { 1e-7 }
+    text = write(curve, language)
+    for x in xs {
+      expect calculate(text, language, x)?.is_near(curve.at(x), tolerance) == true
+    }
   }
 }
 
