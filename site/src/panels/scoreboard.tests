@@ -1,9 +1,11 @@
-import test_tabs { css }
+import test_tabs { css, open_tab }
 import ../helpers {
   add_knot, corner_at, fitting_errors, hold, knot_x, noisy_valley, open_with, shows_fit, typical,
   valley, withheld_errors,
 }
 import ../rules/model { Knot, Model }
+import ../rules/split { deal }
+import ../state/examples { Example }
 import ../text/numbers { figure }
 
 with test_tabs
@@ -21,6 +23,31 @@ test "the figures are the textbook's, even in the middle of a drag" {
     == ["Without it {figure(without)}", "With it {figure(with_knot)}", "Folds helped 5 of 5"]
   percent = 100.0 - 100.0 * with_knot / without
   expect tab.texts(css(".reason")) == ["It lowers the withheld error by {percent.to_fixed(1)}%."]
+}
+
+test "each card has its own knot's figures, and one that's too close to call says so" {
+  setup = Example.sign_ups.setup()
+  (points, model) = (setup.dataset.points, setup.model)
+  rows = deal(points, 1)
+  with_both = withheld_errors(points, model)
+  tab = open_tab("/")
+  for i, (card, doubt) in [(".useful", ""), (".unclear", ", which could be luck")] {
+    without = withheld_errors(points, Model { ..model, knots: [model.knots[1 - i]] })
+    var gains = List.filled(5, 0.0)
+    for at, row in rows {
+      gains[row.fold] += without[at].powi(2) - with_both[at].powi(2)
+    }
+
+    expect tab.texts(css("{card} h3")) == ["Knot {["A", "B"][i]}"]
+    expect tab.texts(css("{card} .comparison > div")) == [
+      "Without it {figure(typical(without))}",
+      "With it {figure(typical(with_both))}",
+      "Folds helped {gains.count(gain => gain > 0.0)} of 5",
+    ]
+    percent = 100.0 - 100.0 * typical(with_both) / typical(without)
+    expect tab.texts(css("{card} .reason"))
+      == ["It lowers the withheld error by {percent.to_fixed(1)}%{doubt}."]
+  }
 }
 
 test "a knot that only fits noise isn't earned, and can be removed" {

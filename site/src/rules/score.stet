@@ -19,10 +19,34 @@ pub data Score {
   helps_fold: List<Bool>,
 }
 
+// Whatever a knot's card says is true of these two rounds.
+pub spec fn reports(score: Score, rows: [Row], with_knot: Round, without: Round) -> Bool {
+  identical(score.error_with, with_knot.error())
+    and identical(score.error_without, without.error())
+    and agrees_with_figures(score, rounding_noise(rows))
+    and score.helps_fold.size == fold_count
+    and every fold, helps in score.helps_fold {
+      if helps {
+        fold_error(rows, with_knot, fold) < fold_error(rows, without, fold)
+      }
+    }
+}
+
+// A card says that its knot lowers the error, raises it, or doesn't change it.
+pub spec fn agrees_with_figures(score: Score, noise: F64) -> Bool {
+  (with_it, without_it) = (score.error_with, score.error_without)
+  match score.verdict {
+    :useful | :unclear => with_it < without_it
+    :useless if score.raises_error => with_it > without_it
+    :useless if with_it < without_it => not (without_it - with_it > noise)
+    :useless if with_it > without_it => not (with_it - without_it > noise)
+    :useless => true
+  }
+}
+
 pub fn judge(knot: Knot, rows: [Row], with_knot: Round, without: Round) -> Score {
   claim identical(result.knot, knot)
-  claim identical(result.error_with, with_knot.error())
-  claim identical(result.error_without, without.error())
+  claim reports(result, rows, with_knot, without)
   claim if result.verdict != :useless { with_knot.error() < without.error() }
 
   noise = rounding_noise(rows)

@@ -22,3 +22,9 @@ test "a tie, a rise and a gain that's only rounding earn nothing" {
   expect score_of([2.0, 2.0, 2.0, 2.0, each(2.0, 2.1)], twos).verdict == :useless
   expect score_of(List.filled(5, 1e-16), List.filled(5, 9e-16)).verdict == :useless
 }
+
+test "a change of a hundred-millionth of the ys' range isn't taken for rounding" {
+  (lower, higher) = (List.filled(5, 1e-8), List.filled(5, 5e-8))
+  expect score_of(lower, higher).verdict == :useful
+  expect score_of(higher, lower).raises_error
+}

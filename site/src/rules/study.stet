@@ -2,7 +2,7 @@ import ./curve { Curve }
 import ./fit { Refusal, fit }
 import ./model { Model }
 import ./round { Round, cross_validate, is_fair }
-import ./score { Score, judge }
+import ./score { Score, judge, reports }
 import ./split { Row, fold_count, kept }
 import ./support { determines }
 
@@ -17,20 +17,23 @@ pub type Study {
   // One for each knot, from left to right.
   pub readonly scores: List<Score>,
 }
+  // The line that's drawn, and written as a formula, is this model's fit to these rows.
+  claim fit(@rows.map(row => row.point), @model) returns curve and identical(@curve, curve)
   // Every row is withheld exactly once.
   claim is_fair(@round, @rows, @model)
   // Every piece has enough points, whichever fold is withheld.
   claim every fold in 0..fold_count { determines(kept(@rows, fold), @model) }
-  // A knot is called useful only if taking it away would raise the withheld error.
+  // A knot's card has this study's withheld errors with it and without it. It's called useful, or
+  // too close to call, only if taking it away would raise that error.
   claim @scores.size == @model.knots.size
   claim every i, score in @scores {
     identical(score.knot, @model.knots[i]) and is_honest(score, @rows, @model, @round)
   }
 
 spec fn is_honest(score: Score, rows: [Row], model: Model, round: Round) -> Bool {
-  if score.verdict != :useful { return true }
   cross_validate(rows, model.without(score.knot.id)) returns without
-    and round.error() < without.error()
+    and reports(score, rows, round, without)
+    and (score.verdict == :useless or round.error() < without.error())
 }
 
 pub fn Study.new(take rows: List<Row>, take model: Model) -> Study fails Refusal {
