@@ -98,3 +98,10 @@ test "a typed position or a shape that leaves too few points is refused" {
   expect tab.has_text(css(".notice"), "Too few points before 2.25. A cubic piece needs 4")
   expect shows_fit(tab, ".trend", valley(), corner_at(2.25))
 }
+
+test "a typed position that isn't a finite number leaves the knot where it was" {
+  tab = open_tab("/")
+  tab.type("Position of A", each("", "NaN", "-Infinity", "1e999"))
+  tab.press("enter")
+  expect tab.texts(css(".knot .place")) == ["39", "82"]
+}

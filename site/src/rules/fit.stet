@@ -3,16 +3,24 @@ import ./curve { Curve, Piece, Point }
 import ./least_squares { Solver }
 import ./model { Model, Shape, Stretch }
 import ./polynomial { Polynomial }
-import ./support { determines, thin_piece }
+import ./support { determines, points_put_knots_in_order, thin_piece }
 
 pub type Refusal = too_few_points(stretch: Stretch, shape: Shape) | overflow
 
 // Finds the line with the least squared error, among those that the model allows.
 pub fn fit(points: [Point], model: Model) -> Curve fails Refusal {
-  claim if succeeds { determines(points, model) }
+  claim if succeeds { determines(points, model) and model.is_in_order() }
+  claim if succeeds {
+    every point in points { not point.x.is_nan() }
+  }
+
   claim if fails :too_few_points(_, _) { not determines(points, model) }
 
   if thin_piece(points, model) is some(stretch) { fail :too_few_points(stretch, model.shape) }
+  proof points_put_knots_in_order(points, model)
+
+  // Such a point would be in no piece, and so be left out without a word.
+  if points.any(point => point.x.is_nan()) { fail :overflow }
   best_curve(points, model) else fail :overflow
 }
 

@@ -38,3 +38,10 @@ test "no points, knots on top of each other and knots out of order are all refus
   knots: List<Knot> = [Knot { id: 0, x: 0.2 }, Knot { id: 1, x: each(0.2, -0.2, 7.0) }]
   expect fit(scatter(1), Model { shape: :straight, knots }) fails :too_few_points(_, _)
 }
+
+test "a knot or an x that isn't a number is refused" {
+  nowhere = F64.nan()
+  model = Model { shape: :straight, knots: [Knot { id: 0, x: 0.0 }] }
+  expect fit(scatter(1), model.placing(Knot { id: 0, x: nowhere })) fails :too_few_points(_, _)
+  expect fit(scatter(1) + [Point { x: nowhere, y: 1.0 }], model) fails :overflow
+}

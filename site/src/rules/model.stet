@@ -25,18 +25,50 @@ pub fn Knot.letter(self) -> Text { "{Char(u8(65 + @id))}" }
 // The knots run from left to right. Any that didn't would leave an empty piece, which is refused.
 pub data Model { shape: Shape, knots: List<Knot> = [] }
 
+pub spec fn Model.is_in_order(self) -> Bool {
+  every later in 0..@knots.size {
+    not @knots[later].x.is_nan()
+      and every earlier in 0..later { @knots[earlier].x < @knots[later].x }
+  }
+}
+
+// Piece 0 is left of the first knot, and each knot starts the next piece.
+pub spec fn Model.has_in_piece(self, x: F64, piece: Int) -> Bool {
+  0 <= piece <= @knots.size
+    and (piece == 0 or @knots[piece - 1].x <= x)
+    and (piece == @knots.size or x < @knots[piece].x)
+}
+
+pub spec fn Model.has_in_one_piece(self, x: F64) -> Bool {
+  any piece in 0..=@knots.size {
+    @has_in_piece(x, piece)
+      and every other in 0..=@knots.size { other == piece or not @has_in_piece(x, other) }
+  }
+}
+
+// An x is in the piece that ends at the first knot beyond it, or else in the last piece.
+pub proof fn lies_in_one_piece(x: F64, model: Model) {
+  require model.is_in_order() and not x.is_nan()
+  claim model.has_in_one_piece(x)
+
+  piece = model.knots.find_where(knot => x < knot.x) else model.knots.size
+  prove model.has_in_piece(x, piece)
+}
+
 // The stretch of x that one piece covers. The first and last pieces each have an open end.
 pub data Stretch { from: F64?, to: F64? }
 
-// A point that's exactly on a knot belongs to the piece on its right.
+// A point that's exactly on a knot belongs to the piece on its right. Nothing is on either side
+// of a knot that isn't a number.
 pub fn Stretch.holds(self, x: F64) -> Bool {
-  if @from is some(from) and x < from { return false }
-  if @to is some(to) and x >= to { return false }
+  if @from is some(from) and not (from <= x) { return false }
+  if @to is some(to) and not (x < to) { return false }
   true
 }
 
 pub fn Model.stretch(self, piece: Int) -> Stretch {
   require 0 <= piece <= @knots.size
+  claim every x: F64 { result.holds(x) == @has_in_piece(x, piece) }
 
   Stretch { from: @knots.get(piece - 1)?.x, to: @knots.get(piece)?.x }
 }

@@ -1,6 +1,6 @@
 import ./curve { Curve }
 import ./fit { Refusal, fit }
-import ./model { Model }
+import ./model { Model, lies_in_one_piece }
 import ./round { Round, cross_validate, is_fair }
 import ./score { Score, judge, reports }
 import ./split { Row, fold_count, kept }
@@ -21,6 +21,9 @@ pub type Study {
   claim fit(@rows.map(row => row.point), @model) returns curve and identical(@curve, curve)
   // Every row is withheld exactly once.
   claim is_fair(@round, @rows, @model)
+  // The knots run from left to right, and each row is in exactly one piece.
+  claim @model.is_in_order()
+  claim every row in @rows { @model.has_in_one_piece(row.point.x) }
   // Every piece has enough points, whichever fold is withheld.
   claim every fold in 0..fold_count { determines(kept(@rows, fold), @model) }
   // A knot's card has this study's withheld errors with it and without it. It's called useful, or
@@ -42,6 +45,11 @@ pub fn Study.new(take rows: List<Row>, take model: Model) -> Study fails Refusal
   }
 
   curve = fit(rows.map(row => row.point), model)
+  prove every i, row in rows { model.has_in_one_piece(row.point.x) } by {
+    prove identical(rows.map(it => it.point)[i], row.point)
+    lies_in_one_piece(row.point.x, model)
+  }
+
   round = cross_validate(rows, model)
   var scores = List<Score>()
   for knot in model.knots {

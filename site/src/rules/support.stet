@@ -65,3 +65,17 @@ pub fn thin_piece(points: [Point], model: Model) -> Stretch? {
 
   none
 }
+
+// Nothing checks the knots' order. It follows from there being a point between each two.
+pub proof fn points_put_knots_in_order(points: [Point], model: Model) {
+  require determines(points, model)
+  claim model.is_in_order()
+
+  prove every piece, knot in model.knots { not knot.x.is_nan() } by {
+    count_range(range_list(0, points.size), i => counts(points, i, model.stretch(piece)))
+  }
+
+  prove every piece in 1..model.knots.size { model.knots[piece - 1].x < model.knots[piece].x } by {
+    count_range(range_list(0, points.size), i => counts(points, i, model.stretch(piece)))
+  }
+}
