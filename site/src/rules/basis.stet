@@ -9,10 +9,22 @@ pub data PieceBasis { start: F64, end: F64, first: Size, splines: List<Polynomia
 
 // `low` and `high` are the ends of the data, and every knot has to be strictly between them.
 pub fn for_pieces(model: Model, low: F64, high: F64) -> List<PieceBasis> {
+  claim result.size == model.knots.size + 1
+  claim every i, knot in model.knots {
+    identical(result[i].end, knot.x) and identical(result[i + 1].start, knot.x)
+  }
+
   degree = model.shape.degree
   var sequence = List.filled(degree + 1, low)
   var spans: List<Int> = [degree]
-  for knot in model.knots {
+  for done, knot in model.knots {
+    invariant spans.size == done + 1 and spans[done] == sequence.size - 1
+    invariant every i in 0..done {
+      0 <= spans[i] < spans[i + 1] < sequence.size
+        and identical(sequence[spans[i] + 1], model.knots[i].x)
+        and identical(sequence[spans[i + 1]], model.knots[i].x)
+    }
+
     // Each repeat of a knot frees one more derivative to jump there.
     sequence.grow_by(if knot.joint == :smooth { 1 } else { degree }, knot.x)
     spans.push(sequence.size - 1)
@@ -25,6 +37,9 @@ pub fn for_pieces(model: Model, low: F64, high: F64) -> List<PieceBasis> {
 
 // This is the Cox–de Boor recursion, done on polynomials and not on numbers.
 fn on_span(sequence: [F64], span: Int, degree: Size) -> PieceBasis {
+  require 0 <= span < sequence.size - 1
+  claim identical(result.start, sequence[span]) and identical(result.end, sequence[span + 1])
+
   (start, end) = (sequence[span], sequence[span + 1])
   var splines: List<Polynomial> = [Polynomial { coefficients: [1.0] }]
   for level in 1..=degree {

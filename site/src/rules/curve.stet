@@ -1,4 +1,5 @@
-import ./polynomial { Polynomial }
+import ./model { Model }
+import ./polynomial { Polynomial, value_of }
 
 pub data Point { x: F64, y: F64 }
 
@@ -17,7 +18,25 @@ pub fn Piece.slope_at(self, x: F64, noise: F64) -> F64 {
 // A fitted line. Its first and last pieces carry on beyond the data.
 pub data Curve { pieces: List<Piece> } where pieces.size > 0
 
+// Each piece hands over to the next exactly at a knot.
+pub spec fn Curve.follows(self, model: Model) -> Bool {
+  model.is_in_order() and @pieces.size == model.knots.size + 1 and every i, knot in model.knots {
+    identical(@pieces[i].end, knot.x) and identical(@pieces[i + 1].start, knot.x)
+  }
+}
+
+spec fn height(piece: Piece, x: F64) -> F64 {
+  value_of(piece.polynomial.coefficients, (x - piece.start) / (piece.end - piece.start))
+}
+
 pub fn Curve.at(self, x: F64) -> F64 {
+  // An x is predicted by the same piece that it's counted in.
+  claim every model: Model {
+    every i, piece in @pieces {
+      if @follows(model) and model.has_in_piece(x, i) { identical(result, height(piece, x)) }
+    }
+  }
+
   for piece in @pieces {
     if x < piece.end { return piece.at(x) }
   }

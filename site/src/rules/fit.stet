@@ -9,7 +9,7 @@ pub type Refusal = too_few_points(stretch: Stretch, shape: Shape) | overflow
 
 // Finds the line with the least squared error, among those that the model allows.
 pub fn fit(points: [Point], model: Model) -> Curve fails Refusal {
-  claim if succeeds { determines(points, model) and model.is_in_order() }
+  claim if succeeds { determines(points, model) and result.follows(model) }
   claim if succeeds {
     every point in points { not point.x.is_nan() }
   }
@@ -25,6 +25,8 @@ pub fn fit(points: [Point], model: Model) -> Curve fails Refusal {
 }
 
 fn best_curve(points: [Point], model: Model) -> Curve? {
+  claim if result is some(curve) and model.is_in_order() { curve.follows(model) }
+
   xs = points.map(point => point.x)
   bases = basis.for_pieces(model, try xs.min(), try xs.max())
   band = model.shape.degree + 1
@@ -48,6 +50,8 @@ fn best_curve(points: [Point], model: Model) -> Curve? {
 }
 
 fn weighted_sum(piece: PieceBasis, heights: [F64], level: F64) -> Piece {
+  claim identical(result.start, piece.start) and identical(result.end, piece.end)
+
   var polynomial = Polynomial {}
   for i, spline in piece.splines { polynomial.add(spline, heights[piece.first + i]) }
   polynomial.coefficients[0] += level

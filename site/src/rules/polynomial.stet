@@ -1,7 +1,14 @@
 // The coefficients run from the constant up to the highest power.
 pub data Polynomial { coefficients: List<F64> = [] }
 
+// a + bt + ct² is a + (b + ct)t, and so on.
+pub spec fn value_of(coefficients: [F64], t: F64) -> F64 {
+  if coefficients.size == 0 { 0.0 } else { value_of(coefficients[1..], t) * t + coefficients[0] }
+}
+
 pub fn Polynomial.at(self, t: F64) -> F64 {
+  claim identical(result, value_of(@coefficients, t))
+
   var total = 0.0
   for coefficient in reverse @coefficients { total = total * t + coefficient }
   total

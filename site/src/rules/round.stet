@@ -27,6 +27,10 @@ pub spec fn is_fair(round: Round, rows: [Row], model: Model) -> Bool {
 pub fn cross_validate(rows: [Row], model: Model) -> Round fails Refusal {
   claim if succeeds { is_fair(result, rows, model) }
   claim if succeeds {
+    every curve in result.curves { curve.follows(model) }
+  }
+
+  claim if succeeds {
     every fold in 0..fold_count { determines(kept(rows, fold), model) }
   }
 
@@ -42,4 +46,9 @@ pub fn root_mean_square(errors: [F64]) -> F64 {
 }
 
 // The withheld error, in the units of y.
-pub fn Round.error(self) -> F64 { root_mean_square(@errors) }
+pub fn Round.error(self) -> F64 {
+  // Every row counts, and counts once.
+  claim identical(result, (@errors.sum(miss => miss * miss) / F64(@errors.size)).sqrt())
+
+  root_mean_square(@errors)
+}

@@ -90,10 +90,23 @@ fn beats_chance(with_knot: Round, without: Round) -> Bool {
   mean > root_mean_square(gains.map(gain => gain - mean)) / (count - 1.0).sqrt()
 }
 
+// The errors of those of the first `count` rows that are in the fold.
+spec fn misses_in(rows: [Row], round: Round, fold: Int, count: Int) -> [F64] {
+  require count <= rows.size and count <= round.errors.size
+
+  range_list(0, count).filter(i => rows[i].fold == fold).map(i => round.errors[i])
+}
+
 // The withheld error on one fold's rows.
 pub fn fold_error(rows: [Row], round: Round, fold: Int) -> F64 {
+  require round.errors.size == rows.size
+  spec misses = misses_in(rows, round, fold, rows.size)
+  claim identical(result, (misses.sum(miss => miss * miss) / F64(misses.size)).sqrt())
+
   var errors = List<F64>()
   for i, row in rows {
+    invariant identical(errors, misses_in(rows, round, fold, i))
+
     if row.fold == fold { errors.push(round.errors[i]) }
   }
 

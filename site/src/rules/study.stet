@@ -24,6 +24,8 @@ pub type Study {
   // The knots run from left to right, and each row is in exactly one piece.
   claim @model.is_in_order()
   claim every row in @rows { @model.has_in_one_piece(row.point.x) }
+  // That piece is the one that predicts it, since every line changes pieces at those knots.
+  claim @curve.follows(@model) and every line in @round.curves { line.follows(@model) }
   // Every piece has enough points, whichever fold is withheld.
   claim every fold in 0..fold_count { determines(kept(@rows, fold), @model) }
   // A knot's card has this study's withheld errors with it and without it. It's called useful, or
