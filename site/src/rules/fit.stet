@@ -5,7 +5,7 @@ import ./model { Model, Shape, Stretch }
 import ./polynomial { Polynomial }
 import ./support { determines, points_put_knots_in_order, thin_piece }
 
-pub type Refusal = too_few_points(stretch: Stretch, shape: Shape) | overflow
+pub type Refusal = too_few_points(stretch: Stretch, shape: Shape) | overflow | shared_letter
 
 // Finds the line with the least squared error, among those that the model allows.
 pub fn fit(points: [Point], model: Model) -> Curve fails Refusal {

@@ -81,6 +81,12 @@ pub fn Model.joint_at(self, knot: Knot) -> Joint {
   if @shape == :straight { :sharp } else { knot.joint }
 }
 
+pub fn Model.has_distinct_ids(self) -> Bool {
+  every later in 0..@knots.size {
+    every earlier in 0..later { @knots[earlier].id != @knots[later].id }
+  }
+}
+
 pub fn Model.unused_id(self) -> KnotId? {
   for id in 0..max_knots {
     if @knot(id) is none { return id }
@@ -94,6 +100,18 @@ pub fn Model.without(self, id: KnotId) -> Model {
   claim identical(result.knots, @knots.filter(knot => knot.id != id))
 
   Model { shape: @shape, knots: @knots.filter(knot => knot.id != id) }
+}
+
+pub proof fn takes_away_one_knot(model: Model, i: Int) {
+  require model.has_distinct_ids() and 0 <= i < model.knots.size
+  claim identical(model.without(model.knots[i].id).knots, model.knots.without(i))
+
+  (knots, id) = (model.knots, model.knots[i].id)
+  prove identical(knots, knots[..i] + [knots[i]] + knots[i + 1..])
+  filter_all(knots[..i], knot => knot.id != id)
+  filter_all(knots[i + 1..], knot => knot.id != id)
+  filter_join(knots[..i], [knots[i]], knot => knot.id != id)
+  filter_join(knots[..i] + [knots[i]], knots[i + 1..], knot => knot.id != id)
 }
 
 // Adds the knot, in place of any that has its id.

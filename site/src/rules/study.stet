@@ -1,6 +1,6 @@
 import ./curve { Curve }
 import ./fit { Refusal, fit }
-import ./model { Model, lies_in_one_piece }
+import ./model { Model, lies_in_one_piece, takes_away_one_knot }
 import ./round { Round, cross_validate, is_fair }
 import ./score { Score, judge, reports }
 import ./split { Row, fold_count, kept }
@@ -34,6 +34,10 @@ pub type Study {
   claim every i, score in @scores {
     identical(score.knot, @model.knots[i]) and is_honest(score, @rows, @model, @round)
   }
+  // "Without it" is without that knot alone, so it gets no credit for another's bend.
+  claim every i, knot in @model.knots {
+    identical(@model.without(knot.id).knots, @model.knots.without(i))
+  }
 
 spec fn is_honest(score: Score, rows: [Row], model: Model, round: Round) -> Bool {
   cross_validate(rows, model.without(score.knot.id)) returns without
@@ -44,6 +48,14 @@ spec fn is_honest(score: Score, rows: [Row], model: Model, round: Round) -> Bool
 pub fn Study.new(take rows: List<Row>, take model: Model) -> Study fails Refusal {
   claim if succeeds {
     identical(result.rows, rows) and identical(result.model, model)
+  }
+
+  // Only a damaged save can bring this.
+  if not model.has_distinct_ids() { fail :shared_letter }
+  prove every i, knot in model.knots {
+    identical(model.without(knot.id).knots, model.knots.without(i))
+  } by {
+    takes_away_one_knot(model, i)
   }
 
   curve = fit(rows.map(row => row.point), model)

@@ -59,3 +59,13 @@ test "a save that's damaged or would be refused gives way to the example" {
   tab.reload()
   expect knot_x(tab, "A") == 39.0
 }
+
+test "so does one whose knots share a letter, since each would be scored without both" {
+  tab = open_tab("/")
+  tab.click("Reshuffle")
+  text = tab.stored(:local, "setup") else ""
+  tab.store(:local, "setup", text.replace(`"id":1`, `"id":0`))
+  tab.reload()
+  expect tab.texts(css(".verdict")) == ["Useful", "Too close to call"]
+  expect tab.is_visible("Split no. 1")
+}

@@ -9,6 +9,7 @@ pub fn explain(refusal: Refusal) -> Text {
       "Too few points{place(stretch)}. A {shape.name} piece needs {points_needed(shape)} "
         + "with different x, even while a fold is withheld."
     :overflow => "These numbers are too extreme to fit. Try other units."
+    :shared_letter => "Two knots have the same letter."
   }
 }
 
