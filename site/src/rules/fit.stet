@@ -3,7 +3,7 @@ import ./curve { Curve, Piece, Point }
 import ./least_squares { Solver }
 import ./model { Model, Shape, Stretch }
 import ./polynomial { Polynomial }
-import ./support { determines, points_put_knots_in_order, thin_piece }
+import ./support { determines, is_short, points_put_knots_in_order, thin_piece }
 
 pub type Refusal = too_few_points(stretch: Stretch, shape: Shape) | overflow | shared_letter
 
@@ -15,6 +15,9 @@ pub fn fit(points: [Point], model: Model) -> Curve fails Refusal {
   }
 
   claim if fails :too_few_points(_, _) { not determines(points, model) }
+  claim if fails :too_few_points(stretch, shape) {
+    shape == model.shape and is_short(stretch, points, model)
+  }
 
   if thin_piece(points, model) is some(stretch) { fail :too_few_points(stretch, model.shape) }
   proof points_put_knots_in_order(points, model)

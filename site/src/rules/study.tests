@@ -44,3 +44,36 @@ test "a refit keeps the split, and a refusal keeps everything" {
   expect study.refit(corners_at([0.99])) fails :too_few_points(_, _)
   expect study == Study(rows, corners_at([0.3]))
 }
+
+// The fewest different xs that any piece is left with, while any fold is withheld.
+fn fewest_xs(rows: [Row], knots: [F64]) -> Int {
+  var fewest = rows.size
+  for fold in 0..5 {
+    var pieces = List.filled(knots.size + 1, List<F64>())
+    for row in rows {
+      edit xs = pieces[knots.count(knot => knot <= row.point.x)]
+      if row.fold != fold and not xs.has(row.point.x) { xs.push(row.point.x) }
+    }
+
+    for xs in pieces { fewest = min(fewest, xs.size) }
+  }
+
+  fewest
+}
+
+// With only sixteen xs, rows often share one, and knots often land on a row or on each other.
+test "a study is refused just when a plain count finds a piece short" (seed: u16) {
+  (shape, needed) = each((Shape.straight, 2), (Shape.quadratic, 3), (Shape.cubic, 4))
+  var rng = random.new(seed)
+  for _ in 0..10 {
+    points = List.filled_by(rng.below(60), _ => Point { x: F64(rng.below(16)), y: rng.normal() })
+    rows = deal(points, seed)
+    knots = List.filled_by(rng.below(4), _ => F64(rng.below(32)) / 2.0).sorted()
+    model = Model { ..corners_at(knots), shape }
+    if fewest_xs(rows, knots) >= needed {
+      expect Study(rows, model) succeeds
+    } else {
+      expect Study(rows, model) fails :too_few_points(_, _)
+    }
+  }
+}

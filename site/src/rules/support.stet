@@ -30,6 +30,12 @@ pub spec fn determines(points: [Point], model: Model) -> Bool {
   }
 }
 
+// The stretch is one of the model's pieces, and has too few points.
+pub spec fn is_short(stretch: Stretch, points: [Point], model: Model) -> Bool {
+  different_xs(points, stretch) < points_needed(model.shape)
+    and any piece in 0..=model.knots.size { identical(stretch, model.stretch(piece)) }
+}
+
 fn has_enough(points: [Point], stretch: Stretch, needed: Size) -> Bool {
   claim result == (different_xs(points, stretch) >= needed)
 
@@ -57,6 +63,7 @@ fn has_enough(points: [Point], stretch: Stretch, needed: Size) -> Bool {
 // The leftmost piece that the points don't determine.
 pub fn thin_piece(points: [Point], model: Model) -> Stretch? {
   claim (result is none) == determines(points, model)
+  claim if result is some(stretch) { is_short(stretch, points, model) }
 
   for piece in 0..=model.knots.size {
     stretch = model.stretch(piece)
