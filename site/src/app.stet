@@ -11,6 +11,16 @@ import ./panels/scoreboard { Scoreboard }
 import ./panels/split_panel { SplitPanel }
 import ./panels/workbench { Workbench }
 import ./state/session
+import ./state/workspace { Workspace }
+
+// The split changes only as the page opens, or by new data, Reshuffle, Undo or Redo.
+claim never uses Workspace.new except [
+  session.first_workspace,
+  session.open,
+  session.reshuffle,
+  session.step_back,
+  session.step_forward,
+]
 
 type Shortcut = undo | redo
 

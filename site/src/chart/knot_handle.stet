@@ -1,6 +1,7 @@
 import ../rules/score { Score }
 import ../state/knots
 import ../state/session
+import ../state/workspace { Workspace }
 import ../text/numbers { exact }
 import ./plane { Plane }
 
@@ -18,6 +19,8 @@ pub view KnotHandle(score: Score, plane: Plane) {
   live y = plane.y.pixel(session.study.curve.at(@knot.x)).clamp(plane.y.end + 10.0, plane.y.start)
 
   fn grab(press: PointerEvent) {
+    claim Workspace.new never called  // So the split stays fixed.
+
     if press.button != 0 { return }
     @grip = Grip { pointer: press.id, client_x: press.client_x, pixel: @x }
     session.end_drag()
@@ -27,6 +30,8 @@ pub view KnotHandle(score: Score, plane: Plane) {
   fn is_held_by(pointer: PointerEvent) -> Bool { @is_held and @grip?.pointer == pointer.id }
 
   fn follow(pointer: PointerEvent) {
+    claim Workspace.new never called
+
     held = @grip else return
     travel = pointer.client_x - held.client_x
     if not held.has_moved and travel.abs() < least_travel { return }

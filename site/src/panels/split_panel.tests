@@ -54,6 +54,26 @@ test "the split holds still in a drag, and a reshuffle ends the drag" {
   expect tab.is_visible("Split no. 2") and tab.texts(css(".total"))[0] == figure(error)
 }
 
+test "the split holds through a refusal and past another knot, however the drag ends" {
+  set_time_limit(120s)
+  tab = open_with(noisy_valley())
+  add_knot(tab, 10.0)
+  add_knot(tab, 20.0)
+  tab.click("Reshuffle")
+  tab.click("Fold 3")
+  before = purple_points(tab)
+  for (key, lands_at) in [("escape", 10.0), ("ctrl+z", 10.0), ("", 30.0)] {
+    hold(tab, 10.0, 20.0)
+    expect tab.count(css(".notice")) == 1 and purple_points(tab) == before
+    point_at_x(tab, 30.0)
+    expect knot_x(tab, "A") == 30.0 and purple_points(tab) == before
+    if not key.is_empty() { tab.press(key) }
+    tab.pointer_up()
+    expect knot_x(tab, "A") == lands_at and tab.count(css(".notice")) == 0
+    expect purple_points(tab) == before and tab.is_visible("Split no. 2")
+  }
+}
+
 test "with three rows, two folds are empty" {
   expect open_with(noisy_valley()[..3]).count(css(".folds :disabled")) == 2
 }

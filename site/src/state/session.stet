@@ -4,10 +4,10 @@ import extra/undo
 import ../rules/fit { Refusal }
 import ../rules/model { Knot, KnotId, Model }
 import ../rules/score { rounding_noise }
-import ../rules/study { Study }
 import ../text/numbers { figure }
 import ./examples { Example }
 import ./setup { Setup }
+import ./workspace { Workspace }
 
 const most_reshuffles = 50
 
@@ -16,29 +16,32 @@ const most_undo_steps = 200
 // This is only read as the page opens, so one tab never changes what another is showing.
 live saved = storage.slot<Setup?>("setup", none)
 
-// While a knot is dragged, the study runs ahead of this, which still has where the knot was.
-var settled = first_setup(@saved.value)
+var workspace = first_workspace(@saved.value)
 var history = undo.History<Setup>.new(max_steps: most_undo_steps)
-pub var study: Study = @settled.study() catch _ { panic("the first setup was refused") }
 
 // Why the latest change was turned down, if it was.
 pub var refusal: Refusal? = none
-pub var selected: KnotId? = @settled.model.knots.first()?.id
+pub var selected: KnotId? = @workspace.settled.model.knots.first()?.id
 
-// Any other change ends a drag, so that one drag never sees two splits or two sets of data.
-pub var dragged: Knot? = none
-
-pub live dataset = @settled.dataset
-pub live story = @settled.story
-pub live shuffle = @settled.shuffle
+pub live study = @workspace.study
+pub live dragged = @workspace.dragged
+pub live dataset = @workspace.settled.dataset
+pub live story = @workspace.settled.story
+pub live shuffle = @workspace.settled.shuffle
 pub live selected_knot: Knot? = if @selected is some(id) { @study.model.knot(id) } else { none }
 pub live can_undo = @history.can_undo()
 pub live can_redo = @history.can_redo()
 pub live residuals = @study.residuals()
 pub live noise = rounding_noise(@study.rows)
 
-fn first_setup(saved_setup: Setup?) -> Setup {
-  if saved_setup is some(last) and last.refusal() is none { last } else { Example.sign_ups.setup() }
+fn first_workspace(saved_setup: Setup?) -> Workspace {
+  first = if saved_setup is some(last) and last.refusal() is none {
+    last
+  } else {
+    Example.sign_ups.setup()
+  }
+
+  Workspace(first) catch _ { panic("the first setup was refused") }
 }
 
 // An error that's only rounding is written as 0.
@@ -49,86 +52,101 @@ pub fn error_text(error: F64) -> Text {
 pub fn select(id: KnotId?) { (@selected, @refusal) = (id, none) }
 
 pub fn open(next: Setup) {
-  @study = next.study() catch refused {
+  switch_to(next) catch refused {
     @refusal = refused
     return
   }
 
   @selected = next.model.knots.first()?.id
-  settle(next)
 }
 
 // This passes over any split that would leave a piece too few points.
 pub fn reshuffle() -> Bool {
   for step in 1..=most_reshuffles {
-    next = Setup { ..@settled, model: @study.model, shuffle: @shuffle + step }
-    @study = next.study() catch _ { continue }
-    settle(next)
+    next = Setup { ..@workspace.settled, model: @study.model, shuffle: @shuffle + step }
+    switch_to(next) catch _ { continue }
     return true
   }
 
   false
 }
 
-// Returns false, and leaves the line as it was, if the model is refused.
-pub fn change(model: Model) -> ignorable Bool {
-  if not refit(model) { return false }
-  settle(Setup { ..@settled, model })
-  true
+fn switch_to(next: Setup) fails Refusal {
+  before = copy @workspace.settled
+  @workspace = Workspace(next)
+  record_step(before)
 }
 
-fn refit(model: Model) -> ignorable Bool {
-  @study.refit(model) catch refused {
+// Returns false, and leaves the line as it was, if the model is refused.
+pub fn change(model: Model) -> ignorable Bool {
+  before = copy @workspace.settled
+  @workspace.change(model) catch refused {
     @refusal = refused
     return false
   }
 
-  @refusal = none
+  record_step(before)
   true
 }
 
 // Makes a change one step to undo, and saves it.
-fn settle(next: Setup) {
-  (@dragged, @refusal) = (none, none)
-  if next == @settled { return }
-  @history.record(replace(edit @settled, next))
-  @saved.set(copy next)
+fn record_step(take before: Setup) {
+  @refusal = none
+  if before == @workspace.settled { return }
+  @history.record(before)
+  @saved.set(@workspace.settled)
 }
 
 pub fn step_back() {
   if @dragged is not none { return cancel_drag() }
-  if @history.undo(edit @settled) { show_settled() }
+  var earlier = copy @workspace.settled
+  if @history.undo(edit earlier) { restore(earlier) }
 }
 
 pub fn step_forward() {
   cancel_drag()
-  if @history.redo(edit @settled) { show_settled() }
+  var later = copy @workspace.settled
+  if @history.redo(edit later) { restore(later) }
 }
 
-fn show_settled() {
-  @study = @settled.study() catch _ { panic("a setup that was once accepted was refused") }
+fn restore(take accepted: Setup) {
+  @workspace = Workspace(accepted) catch _ { panic("a setup that was once accepted was refused") }
   @refusal = none
-  @saved.set(@settled)
+  @saved.set(accepted)
 }
 
+// No step of a drag makes a Workspace, which is the only way to get another split.
 pub fn begin_drag(knot: Knot) {
+  claim Workspace.new never called
+
   select(knot.id)
-  @dragged = knot
+  @workspace.begin_drag(knot)
 }
 
 pub fn drag_to(x: F64) {
-  if @dragged is some(knot) { refit(@study.model.placing(Knot { ..knot, x })) }
+  claim Workspace.new never called
+
+  if @dragged is none { return }
+  @refusal = none
+  @workspace.drag_to(x) catch refused { @refusal = refused }
 }
 
 pub fn end_drag() {
+  claim Workspace.new never called
+
   if @dragged is none { return }
 
   // If the knot stopped short of the pointer, the reason stays on show.
-  reason = @refusal
-  settle(Setup { ..@settled, model: @study.model })
+  (before, reason) = (copy @workspace.settled, @refusal)
+  @workspace.end_drag()
+  record_step(before)
   @refusal = reason
 }
 
 pub fn cancel_drag() {
-  if @dragged.take() is not none { refit(@settled.model) }
+  claim Workspace.new never called
+
+  if @dragged is none { return }
+  @workspace.cancel_drag()
+  @refusal = none
 }

@@ -28,6 +28,23 @@ test "undo in the middle of a drag takes back just that drag" {
   expect knot_x(tab, "A") == 10.0
 }
 
+test "new data ends a drag, and so does removing its knot" {
+  tab = open_with(valley())
+  add_knot(tab, 10.0)
+  hold(tab, 10.0, 15.0)
+  tab.press("delete")
+  tab.pointer_up()
+  tab.click("Undo")
+  expect knot_x(tab, "A") == 10.0
+
+  hold(tab, 10.0, 15.0)
+  tab.press_in("Examples", "enter")
+  tab.press_in("Energy use and the weather", "enter")
+  point_at_x(tab, 25.0)
+  tab.pointer_up()
+  expect knot_x(tab, "A") == 13.0
+}
+
 test "undo brings back data that an example replaced, and a reload keeps it all" {
   tab = open_with(valley())
   add_knot(tab, 10.0)
