@@ -12,6 +12,7 @@ const most_lines_listed = 4
 
 // Far more than this would freeze the tab.
 const most_lines = 25_000
+const too_long = "That's over {most_lines.with_commas()} lines, too many to refit as you drag."
 
 var is_open = false
 
@@ -28,11 +29,7 @@ fn is_too_long(text: Str) -> Bool { text.lines().size > most_lines }
 
 pub fn show_text(text: Str) {
   show()
-  if is_too_long(text) {
-    @complaint = "That's over {most_lines.with_commas()} lines, too many to refit as you drag."
-  } else {
-    (@draft, @keeps_knots) = (text, false)
-  }
+  if is_too_long(text) { @complaint = too_long } else { (@draft, @keeps_knots) = (text, false) }
 }
 
 pub fn hear_paste(paste: TextEvent) {
@@ -79,7 +76,9 @@ view DataForm() {
   live reading = read_pairs(@draft)
   live model = if @keeps_knots { session.study.model } else { Model { shape: :straight } }
   live setup = Setup { dataset: Frozen.of(@reading.dataset), model: @model }
-  live problem = problem_with(@setup)
+
+  // Several pastes into the field can add up to too much.
+  live problem: Text? = if is_too_long(@draft) { too_long } else { problem_with(@setup) }
 
   fn accept() {
     session.open(@setup)

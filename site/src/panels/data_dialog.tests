@@ -60,6 +60,16 @@ test "a paste that would freeze the tab is turned away, even in the field" {
   expect tab.value("Pairs of numbers") == "1,2"
 }
 
+test "25,000 lines are taken, but a second paste can't add another" {
+  set_time_limit(120s)
+  tab = open_tab("/")
+  tab.paste(css("h1"), "1,2\n3,4\n5,9\n" + "\n".repeat(24_997))
+  expect tab.is_enabled("Use this data")
+  tab.paste("Pairs of numbers", "7,7\n")
+  expect tab.is_disabled("Use this data")
+  expect tab.has_text(css(".findings"), "That's over 25,000 lines")
+}
+
 test "the keys alone can get from the field to the button" {
   tab = open_tab("/")
   tab.paste(css("h1"), "1,2\n3,4\n5,9")

@@ -57,3 +57,8 @@ test "a dataset reads back from its own text" {
 test "an x that would overflow the formula is left out, though a tiny y is fine" {
   expect pairs_in("1e-300 1\n0 1e-300") == [(0.0, 1e-300)]
 }
+
+test "numbers are taken right up to the limits, and no further" {
+  expect pairs_in("1e60 -1e60\n1.1e60 1\n1 -1.1e60\n-1e-60 1\n-9e-61 1")
+    == [(1e60, -1e60), (-1e-60, 1.0)]
+}
