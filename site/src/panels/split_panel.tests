@@ -4,7 +4,8 @@ import ../helpers {
   shows_fit, typical, withheld_errors,
 }
 import ../rules/curve { Point }
-import ../rules/reference { predict }
+import ../rules/reference { points_of, predict }
+import ../rules/split { deal }
 import ../text/numbers { figure }
 
 with test_tabs
@@ -71,6 +72,18 @@ test "the split holds through a refusal and past another knot, however the drag 
     tab.pointer_up()
     expect knot_x(tab, "A") == lands_at and tab.count(css(".notice")) == 0
     expect purple_points(tab) == before and tab.is_visible("Split no. 2")
+  }
+}
+
+test "a reshuffle skips a split that would withhold both of the rows at one x together" {
+  points = points_of([0.0, 0.0, 0.0, 0.0, 1.0, 1.0].map(x => (x, 1.0)))
+  third = deal(points, 3)
+  expect third[4].fold == third[5].fold
+
+  tab = open_with(points)
+  for number in [2, 4] {
+    tab.click("Reshuffle")
+    expect tab.is_visible("Split no. {number}")
   }
 }
 

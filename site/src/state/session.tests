@@ -68,6 +68,19 @@ test "another tab's reshuffle doesn't reach a drag in this one" {
   expect tab.is_visible("Split no. 1") and tab.texts(css(".total")) == totals
 }
 
+test "the page opens on the latest change in any tab, and a drag counts once it's let go" {
+  tab = open_with(valley())
+  add_knot(tab, 10.0)
+  other = open_tab("/")
+  other.click("Reshuffle")
+  hold(tab, 10.0, 15.0)
+  other.reload()
+  expect knot_x(other, "A") == 10.0 and other.is_visible("Split no. 2")
+  tab.pointer_up()
+  other.reload()
+  expect knot_x(other, "A") == 15.0 and other.is_visible("Split no. 1")
+}
+
 test "a save that's damaged or would be refused gives way to the example" {
   tab = open_with(valley())
   add_knot(tab, 10.5)
