@@ -46,13 +46,12 @@ pub spec fn Model.has_in_one_piece(self, x: F64) -> Bool {
   }
 }
 
-// An x is in the piece that ends at the first knot beyond it, or else in the last piece.
 pub proof fn lies_in_one_piece(x: F64, model: Model) {
   require model.is_in_order() and not x.is_nan()
   claim model.has_in_one_piece(x)
 
-  piece = model.knots.find_where(knot => x < knot.x) else model.knots.size
-  prove model.has_in_piece(x, piece)
+  // An x is in the piece that ends at the first knot beyond it, or else in the last piece.
+  prove model.has_in_piece(x, model.knots.find_where(knot => x < knot.x) else model.knots.size)
 }
 
 // The stretch of x that one piece covers. The first and last pieces each have an open end.
@@ -107,11 +106,8 @@ pub proof fn takes_away_one_knot(model: Model, i: Int) {
   claim identical(model.without(model.knots[i].id).knots, model.knots.without(i))
 
   (knots, id) = (model.knots, model.knots[i].id)
-  prove identical(knots, knots[..i] + [knots[i]] + knots[i + 1..])
   filter_all(knots[..i], knot => knot.id != id)
   filter_all(knots[i + 1..], knot => knot.id != id)
-  filter_join(knots[..i], [knots[i]], knot => knot.id != id)
-  filter_join(knots[..i] + [knots[i]], knots[i + 1..], knot => knot.id != id)
 }
 
 // Adds the knot, in place of any that has its id.

@@ -82,7 +82,5 @@ pub proof fn points_put_knots_in_order(points: [Point], model: Model) {
     count_range(range_list(0, points.size), i => counts(points, i, model.stretch(piece)))
   }
 
-  prove every piece in 1..model.knots.size { model.knots[piece - 1].x < model.knots[piece].x } by {
-    count_range(range_list(0, points.size), i => counts(points, i, model.stretch(piece)))
-  }
+  prove every piece in 1..model.knots.size { model.knots[piece - 1].x < model.knots[piece].x }
 }
