@@ -4,10 +4,10 @@ A web page for finding out whether a trend really changed direction. You drag th
 flexible line through your data, and rows that were withheld from the fit say whether each bend is
 earned. It has no server. It's written in Stet, whose pages are experimental.
 
-    stet run --watch    # serves the page
-    stet test           # runs the tests, which need Chromium
-    stet prove          # proves the claims
-    stet release        # writes the site to site/dist
+    stet run --watch       # serves the page
+    stet test --scripts    # runs the tests, which need Chromium
+    stet prove             # proves the claims
+    stet release           # writes the site to site/dist
 
 ## Using it
 
@@ -22,20 +22,34 @@ earned. It has no server. It's written in Stet, whose pages are experimental.
 
 ## The rules, and what's proved
 
-The rules are in site/src/rules. The line and the verdicts on the page come from a `Study`, whose
-claims are proved for calls that return.
+The line and the verdicts on the page come from a `Study` (site/src/rules), which is held with any
+drag in a `Workspace` (site/src/state). Their claims are proved for calls that return.
 
 | Rule | Proved | Only tested |
 |-|-|-|
-| Every row is withheld exactly once in a round. | Each row is in one of five folds and gets one error, from the line fitted to the other four. | The folds are even, and spread along the line. |
-| The split stays fixed during a drag. | Refitting a study changes no row and no row's fold. | A drag only refits, and a reshuffle ends the drag. |
-| A knot is useful only if it lowers the withheld error. | If a knot is called useful, the withheld error on the same split is strictly higher without it. | That error is the root mean square of the rows' errors. Real bends do get called useful. |
-| Pieces with too few points are refused. | In a study, each piece has 2, 3 or 4 different xs, as it's straight, quadratic or cubic, whichever fold is withheld. A fit gives that refusal only if a piece is short. A refused refit changes nothing. | Which xs belong to which piece. |
+| Every row is withheld exactly once in a round. | Each row is in one of five folds and gets one error, from the line fitted to the other four. The withheld error is the root mean square of all those errors. | The folds are even, and spread along the line. |
+| The split stays fixed during a drag. | No change to a workspace alters a row or its fold, and a new workspace has no drag. The functions that grab, move, drop and put back a knot never make a new one. Only opening the page, new data, Reshuffle, Undo and Redo do. | The pointer's events call just those functions, and nothing swaps in a workspace that was made earlier. |
+| A knot is useful only if it lowers the withheld error. | "With it" is this study's withheld error, and "Without it" is the one on the same split with just that knot gone. "Useful" and "Too close to call" both mean that the first is strictly lower. "It raises" means that it's higher, and "doesn't change" that they differ by no more than rounding. A fold counts as helped only if its own error is lower. | Telling "Useful" from "Too close to call", how much counts as rounding, and that real bends and helped folds get their credit. |
+| Pieces with too few points are refused. | In a study, each piece has at least 2, 3 or 4 different xs, as it's straight, quadratic or cubic, whichever fold is withheld. A fit that gives that refusal names a piece that's really short. A refused change leaves the workspace as it was. | A study whose pieces all have enough points is accepted. |
+| Each row is in exactly one piece. | A study's knots run strictly from left to right, and each row is in one piece. Its line, and each fold's, changes pieces at those knots, and predicts a row by the piece that it's in. | The pieces meet, are smooth where they should be, and have the least squared error. |
 
-The rest is only tested. The least-squares fit is compared with a separate textbook version, and
-page tests read the charts and figures back and compare them with that too. Reading pasted text,
-the formula, undo and saving have their own tests. The exported code is checked as text, and the
-Python expressions by a small evaluator. No test runs it in a spreadsheet, Python or R.
+**Where the proofs stop.** They say which rows and knots each line was fitted to, and nothing of the
+arithmetic that fits it. No claim covers what a view draws, so a card's wording, its percentage and
+the rounding of its figures are only tested. The claims on the drag's functions assume that pages run
+as Stet's experimental model says.
+
+**Checked at run time.** Indexes and `require` lines are guarded where they aren't proved. Undo, Redo
+and Escape fit an earlier line again, and would panic if it were now refused.
+
+**The rest is only tested.**
+
+- The least-squares fit is compared with a separate textbook version, and page tests read the charts
+  and figures back and compare them with that too.
+- All four forms of the formula are worked out from their text by a small calculator, and compared
+  with the fitted line. No test runs them in a real spreadsheet, Python or R.
+- test/spreadsheet_paste.mjs pastes text with a picture, as a spreadsheet copies it, into the built
+  site in Chromium. No other browser is tried.
+- Reading pasted text, the limits, undo and saving have their own tests.
 
 ## What the brief left open
 
@@ -51,6 +65,7 @@ Python expressions by a small evaluator. No test runs it in a spreadsheet, Pytho
 - **The limits** are 12 knots, 25,000 pasted lines, numbers up to 1e60, and xs that are 0 or at least
   1e-60 in size. Dates aren't read. Lines that can't be used are reported before you accept the data.
 - **The latest change in any tab is saved** in the browser, and is what the page next opens on.
+  A save that can't be read or fitted, or whose knots share a letter, gives way to the first example.
 
 ## The code
 
