@@ -37,6 +37,17 @@ test "a knot in pure noise is called useful in under one data set in twenty" {
   expect verdicts.count(verdict => verdict == :useful) < 10
 }
 
+test "rows that share an x don't make a knot in pure noise look as if it helps" {
+  verdicts = List.filled_by(100, seed => {
+    var rng = random.new(seed)
+    points = List.filled_by(200, i => Point { x: F64(i % 10), y: rng.normal() })
+    Study(deal(points, 1), corners_at([5.0])).scores[0].verdict
+  })
+
+  // Luck alone lowers the withheld error about one time in five.
+  expect verdicts.count(verdict => verdict != :useless) < 33
+}
+
 test "a refit keeps the split, and a refusal keeps everything" {
   rows = deal(scatter(3), 3)
   var study = Study(rows, corners_at([0.0]))
