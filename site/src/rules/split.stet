@@ -18,6 +18,12 @@ pub fn deal(points: [Point], seed: Int) -> List<Row> {
   List.filled_by(points.size, i => Row { point: points[i], fold: folds[i] })
 }
 
+// A split that went by the ys would tell each fit something of the rows that it's scored on.
+pub proof fn split_ignores_ys(points: [Point], others: [Point], seed: Int) {
+  require identical(points.map(point => point.x), others.map(point => point.x))
+  claim every i in 0..points.size { deal(points, seed)[i].fold == deal(others, seed)[i].fold }
+}
+
 fn draw_folds(points: [Point], seed: Int) -> List<Fold> {
   var rng = random.new(seed)
   var hand: List<Fold> = List.filled_by(fold_count, fold => fold)

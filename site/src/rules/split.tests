@@ -18,3 +18,10 @@ test "the split depends on the seed, and not on the order of the rows" {
   expect deal(points.reversed(), 7) == deal(points, 7).reversed()
   expect deal(points, 8) != deal(points, 7)
 }
+
+// A table is often sorted by y, so going by the rows' order would be going by the ys.
+test "rows that share an x aren't dealt in the order that they came in" (seed: u16) {
+  rows = deal(List.filled_by(200, i => Point { x: F64(i / 50), y: F64(i) }), seed)
+  even_hands = rows.chunks(5).list().count(five => Set.of(five.map(row => row.fold)).size == 5)
+  expect even_hands < 20
+}
