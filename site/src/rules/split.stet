@@ -14,7 +14,7 @@ pub fn deal(points: [Point], seed: Int) -> List<Row> {
   claim result.size == points.size
   claim every i in 0..points.size { identical(result[i].point, points[i]) }
 
-  folds = draw_folds(points, seed)
+  folds = draw_folds(points.map(point => point.x), seed)
   List.filled_by(points.size, i => Row { point: points[i], fold: folds[i] })
 }
 
@@ -24,11 +24,16 @@ pub proof fn split_ignores_ys(points: [Point], others: [Point], seed: Int) {
   claim every i in 0..points.size { deal(points, seed)[i].fold == deal(others, seed)[i].fold }
 }
 
-fn draw_folds(points: [Point], seed: Int) -> List<Fold> {
+fn draw_folds(xs: [F64], seed: Int) -> List<Fold> {
+  // The sort is stable, so rows that share an x stay in a random order.
+  var from_left = List.filled_by(xs.size, i => i)
+  var tie_breaker = random.stream(seed, 1)
+  tie_breaker.shuffle(edit from_left)
+  from_left.sort_by(i => xs[i])
+
   var rng = random.new(seed)
   var hand: List<Fold> = List.filled_by(fold_count, fold => fold)
-  var folds: List<Fold> = List.filled(points.size, 0)
-  from_left = List.filled_by(points.size, i => i).sorted_by(i => (points[i].x, points[i].y))
+  var folds: List<Fold> = List.filled(xs.size, 0)
   for rank, i in from_left {
     if rank % fold_count == 0 { rng.shuffle(edit hand) }
     folds[i] = hand[rank % fold_count]

@@ -13,7 +13,7 @@ test "the folds' sizes differ by one at most" (seed: u16) {
   }
 }
 
-test "the split depends on the seed, and not on the order of the rows" {
+test "the split depends on the seed, and not on the order of rows whose xs differ" {
   points = scatter(1)
   expect deal(points.reversed(), 7) == deal(points, 7).reversed()
   expect deal(points, 8) != deal(points, 7)
