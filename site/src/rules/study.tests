@@ -48,6 +48,11 @@ test "rows that share an x don't make a knot in pure noise look as if it helps" 
   expect verdicts.count(verdict => verdict != :useless) < 33
 }
 
+test "no knot helps an exact line whose xs are timestamps with fractions of a second" {
+  points = List.filled_by(30, i => Point { x: 1.7e9 + F64(i) / 100.0, y: F64(i) })
+  expect Study(deal(points, 1), corners_at([points[20].x])).scores[0].verdict == :useless
+}
+
 test "a refit keeps the split, and a refusal keeps everything" {
   rows = deal(scatter(3), 3)
   var study = Study(rows, corners_at([0.0]))
