@@ -53,6 +53,24 @@ test "no knot helps an exact line whose xs are timestamps with fractions of a se
   expect Study(deal(points, 1), corners_at([points[20].x])).scores[0].verdict == :useless
 }
 
+test "on exact data, only a true corner helps, wherever the xs start and however they step" (
+  seed: u16,
+  shape: Shape,
+  ticks: u8,
+) {
+  (origin, tick) =
+    each((0.0, 0.1), (2_460_000.5, 1e-5), (-1.7e9, 0.001), (1.7e15, 1.0), (1.7e18, 1e5))
+  step = tick * (F64(ticks) + 1.0)
+  points = List.filled_by(45, i => Point { x: origin + F64(i) * step, y: F64((i - 15).abs()) })
+  study = Study(deal(points, seed), Model { ..corners_at([points[15].x, points[30].x]), shape })
+  expect study.scores.map(score => score.verdict != :useless) == [true, false]
+}
+
+test "whole xs are exact however large, so a slight bend in them still counts" {
+  points = List.filled_by(45, i => Point { x: 1.7e15 + F64(i), y: F64(1000 * i + (i - 15).abs()) })
+  expect Study(deal(points, 1), corners_at([points[15].x])).scores[0].verdict == :useful
+}
+
 test "a refit keeps the split, and a refusal keeps everything" {
   rows = deal(scatter(3), 3)
   var study = Study(rows, corners_at([0.0]))
