@@ -76,7 +76,17 @@ pub fn is_lower(error: F64, other: F64, noise: F64) -> Bool {
 pub fn rounding_noise(rows: [Row]) -> F64 {
   ys = rows.map(row => row.point.y)
   (low, high) = (ys.min() else 0.0, ys.max() else 0.0)
-  (high - low) * 1e-9 + max(low.abs(), high.abs()) * 1e-14
+  (high - low) * (1e-9 + x_rounding(rows)) + max(low.abs(), high.abs()) * 1e-14
+}
+
+// An x such as 1700000000.01 is rounded as it's read, which moves its point off the line. This is
+// how far, as a share of the xs' range.
+fn x_rounding(rows: [Row]) -> F64 {
+  xs = rows.map(row => row.point.x)
+  (low, high) = (xs.min() else 0.0, xs.max() else 0.0)
+  spacing = max(low.abs(), high.abs()) * F64.epsilon()
+  are_exact = spacing < 2.0 and xs.all(x => x == x.floor())
+  if are_exact { 0.0 } else { spacing / (high - low) }
 }
 
 // Whether the mean gain in squared error, row by row, is more than its own standard error.
