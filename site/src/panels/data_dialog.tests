@@ -89,3 +89,10 @@ test "edited data keeps the knots, unless they no longer have enough points" {
   expect tab.has_text(css(".findings"), "Too few points between 39 and 82.")
   expect tab.is_disabled("Use this data")
 }
+
+test "ys that are too small to score are turned down" {
+  tab = open_tab("/")
+  tab.paste(css("h1"), "1,2e-170\n2,9e-170\n3,4e-170")
+  expect tab.is_disabled("Use this data")
+  expect tab.has_text(css(".findings"), "These numbers are too extreme to fit. Try other units.")
+}
