@@ -71,6 +71,23 @@ test "whole xs are exact however large, so a slight bend in them still counts" {
   expect Study(deal(points, 1), corners_at([points[15].x])).scores[0].verdict == :useful
 }
 
+test "the units never change a verdict, though ys that span under 1e-60 are refused" (seed: u16) {
+  (x_unit, y_unit) = (each(1e-58, 1e58), each(1e-300, 1e-90, 1e-63, 1e-60, 1e58))
+  rows = noisy_rows(seed, 1.0, x => (x - 30.0).abs() / 20.0)
+  scaled = rows.map(row => Row {
+    ..row,
+    point: Point { x: row.point.x * x_unit, y: row.point.y * y_unit },
+  })
+
+  model = corners_at([29.5 * x_unit])
+  if y_unit < 1e-60 {
+    expect Study(scaled, model) fails :overflow
+  } else {
+    expect Study(scaled, model).scores[0].verdict
+      == Study(rows, corners_at([29.5])).scores[0].verdict
+  }
+}
+
 test "a refit keeps the split, and a refusal keeps everything" {
   rows = deal(scatter(3), 3)
   var study = Study(rows, corners_at([0.0]))
