@@ -3,6 +3,9 @@ import ./model { Knot }
 import ./round { Round, root_mean_square }
 import ./split { Row, fold_count }
 
+// Scoring takes fourth powers of the errors, which would round to zero not far below this.
+const smallest_y_range = 1e-60
+
 pub table Verdict | label: Str {
   useful          | "Useful"
   unclear         | "Too close to call"
@@ -44,6 +47,13 @@ pub spec fn agrees_with_figures(score: Score, noise: F64) -> Bool {
   }
 }
 
+pub fn can_score(rows: [Row]) -> Bool {
+  (low, high) = ends(rows.map(row => row.point.y))
+  high == low or high - low >= smallest_y_range
+}
+
+fn ends(values: [F64]) -> (F64, F64) { (values.min() else 0.0, values.max() else 0.0) }
+
 pub fn judge(knot: Knot, rows: [Row], with_knot: Round, without: Round) -> Score {
   claim identical(result.knot, knot)
   claim reports(result, rows, with_knot, without)
@@ -74,8 +84,7 @@ pub fn is_lower(error: F64, other: F64, noise: F64) -> Bool {
 // On data that a line fits exactly, every error is rounding, and a knot mustn't get credit for
 // that.
 pub fn rounding_noise(rows: [Row]) -> F64 {
-  ys = rows.map(row => row.point.y)
-  (low, high) = (ys.min() else 0.0, ys.max() else 0.0)
+  (low, high) = ends(rows.map(row => row.point.y))
   (high - low) * (1e-9 + x_rounding(rows)) + max(low.abs(), high.abs()) * 1e-14
 }
 
@@ -83,7 +92,7 @@ pub fn rounding_noise(rows: [Row]) -> F64 {
 // how far, as a share of the xs' range.
 fn x_rounding(rows: [Row]) -> F64 {
   xs = rows.map(row => row.point.x)
-  (low, high) = (xs.min() else 0.0, xs.max() else 0.0)
+  (low, high) = ends(xs)
   spacing = max(low.abs(), high.abs()) * F64.epsilon()
   are_exact = spacing < 2.0 and xs.all(x => x == x.floor())
   if are_exact { 0.0 } else { spacing / (high - low) }

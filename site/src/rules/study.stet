@@ -2,7 +2,7 @@ import ./curve { Curve }
 import ./fit { Refusal, fit }
 import ./model { Model, lies_in_one_piece, takes_away_one_knot }
 import ./round { Round, cross_validate, is_fair }
-import ./score { Score, judge, reports }
+import ./score { Score, can_score, judge, reports }
 import ./split { Row, fold_count, kept }
 import ./support { determines }
 
@@ -64,6 +64,7 @@ pub fn Study.new(take rows: List<Row>, take model: Model) -> Study fails Refusal
     lies_in_one_piece(row.point.x, model)
   }
 
+  if not can_score(rows) { fail :overflow }
   round = cross_validate(rows, model)
   var scores = List<Score>()
   for knot in model.knots {
