@@ -21,6 +21,17 @@ test "commas inside numbers" {
   expect read_pairs("1,200").comma is none
 }
 
+test "a plus sign or an exponent doesn't change what a comma means" {
+  expect pairs_in(each("1\t+0,125", "1\t1,25e-1")) == [(1.0, 0.125)]
+  expect pairs_in("1\t+123,456") == [(1.0, 123456.0)]
+  expect pairs_in("1\t1,2e3") == [(1.0, 1200.0)]
+}
+
+test "decimal commas are recognized after hundreds of whole numbers" {
+  pairs = pairs_in("1\t0\n".repeat(300) + "2\t1,25\n3\t1,375")
+  expect pairs[300..] == [(2.0, 1.25), (3.0, 1.375)]
+}
+
 test "signs, exponents and padding" {
   expect pairs_in("−1.5e3,+2,,\n,,,\n.5,3.,,") == [(-1500.0, 2.0), (0.5, 3.0)]
 }
