@@ -32,6 +32,22 @@ test "decimal commas are recognized after hundreds of whole numbers" {
   expect pairs[300..] == [(2.0, 1.25), (3.0, 1.375)]
 }
 
+test "a number that can be read only one way is, however far down it comes" (digits: u16) {
+  (between, grouper, mark) =
+    each(("\t", ",", "."), ("\t", ".", ","), (";", ",", "."), (";", ".", ","), (" ", ".", ","))
+  (sign, factor) = each(("", 1.0), ("+", 1.0), ("−", -1.0))
+  three = 100 + Int(digits) % 900
+  (written, value) = each(
+    ("0{mark}{three}", F64(three) / 1000.0),
+    ("{three}{grouper}{three}{mark}5", F64(three * 1001) + 0.5),
+    ("{three}{mark}5e1", F64(three * 10 + 5)),
+  )
+
+  plain_lines = Int(digits) % 4 * 150
+  pairs = pairs_in("1{between}0\n".repeat(plain_lines) + "2{between}{sign}{written}")
+  expect pairs[plain_lines..] == [(2.0, factor * value)]
+}
+
 test "signs, exponents and padding" {
   expect pairs_in("−1.5e3,+2,,\n,,,\n.5,3.,,") == [(-1500.0, 2.0), (0.5, 3.0)]
 }
