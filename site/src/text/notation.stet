@@ -24,22 +24,21 @@ const notations = [
   Notation { separator: :spaces, comma: :decimal },
 ]
 
-const lines_sampled = 300
-
-// The notation that reads the most pairs, or failing that, splits the most lines.
+// The notation that reads the most pairs, or failing that, splits the most lines. Every line has a
+// say, since the first fraction may come at the very end.
 pub fn guess(lines: [Str]) -> Notation {
-  sample = lines[..min(lines.size, lines_sampled)]
   best = notations.min_by(notation => {
-    pairs = sample.count(line => notation.is_pair(line))
-    (-pairs, -sample.count(line => notation.cells(line).size > 1))
+    var pairs = 0, splits = 0
+    for line in lines {
+      cells = notation.cells(line)
+      if cells.size > 1 { splits += 1 }
+      if cells.size == 2 and cells.all(cell => notation.number(cell) is not none) { pairs += 1 }
+    }
+
+    (-pairs, -splits)
   })
 
   best else panic("there are no notations")
-}
-
-fn Notation.is_pair(self, line: Str) -> Bool {
-  cells = @cells(line)
-  cells.size == 2 and cells.all(cell => @number(cell) is not none)
 }
 
 pub fn Notation.cells(self, line: Str) -> List<Text> {
@@ -72,8 +71,8 @@ pub fn Notation.number(self, cell: Str) -> F64? {
 }
 
 fn is_grouped(whole: Str, grouper: Str) -> Bool {
-  groups = (whole.strip_prefix("-") else whole).split_text(grouper).list()
+  groups = (whole.strip_prefix("-") else whole.strip_prefix("+") else whole).split_text(grouper).list()
   1 <= groups[0].size <= 3
     and not groups[0].starts_with("0")
-    and groups[1..].all(group => group.size == 3)
+    and groups[1..].all(group => group.size == 3 and group.bytes.all(byte => byte.is_digit()))
 }
