@@ -70,6 +70,21 @@ test "25,000 lines are taken, but a second paste can't add another" {
   expect tab.has_text(css(".findings"), "That's over 25,000 lines")
 }
 
+test "a file that's too long is turned away, even with old Mac line endings or none" {
+  tab = open_tab("/")
+  tab.add_file("long.csv", "text/csv", each("1,2\r".repeat(25_001), "1".repeat(3_000_001)).bytes)
+  tab.drop_files(css("h1"), ["long.csv"])
+  expect tab.value("Pairs of numbers").size == 0
+  expect tab.has_text(css(".findings"), "That's over")
+}
+
+test "data that's right at the limit can be edited" {
+  set_time_limit(120s)
+  pasted = "1,2\n".repeat(25_000)
+  expect not is_too_long(pasted)
+  expect not is_too_long(read_pairs(pasted).dataset.to_text())
+}
+
 test "the keys alone can get from the field to the button" {
   tab = open_tab("/")
   tab.paste(css("h1"), "1,2\n3,4\n5,9")
