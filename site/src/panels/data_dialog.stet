@@ -5,13 +5,11 @@ import ../rules/model { Model }
 import ../state/session
 import ../state/setup { Setup }
 import ../text/numbers { exact }
-import ../text/reading { Reading, read_pairs }
+import ../text/reading { Reading, is_too_long, most_lines, read_pairs }
 import ../text/refusals { explain }
 
 const most_lines_listed = 4
 
-// Far more than this would freeze the tab.
-const most_lines = 25_000
 const too_long = "That's over {most_lines.with_commas()} lines, too many to refit as you drag."
 
 var is_open = false
@@ -24,8 +22,6 @@ var keeps_knots = false
 var complaint = ""
 
 pub fn show() { (@is_open, @complaint) = (true, "") }
-
-fn is_too_long(text: Str) -> Bool { text.lines().size > most_lines }
 
 pub fn show_text(text: Str) {
   show()

@@ -9,6 +9,9 @@ const largest_number = 1e60
 // The formula divides by the cube of a distance in x, which would do the same below this.
 const smallest_x = 1e-60
 
+// Far more than this would freeze the tab.
+pub const most_lines = 25_000
+
 pub data Dataset { x_name: Text = "x", y_name: Text = "y", points: List<Point> = [] }
 pub data Skipped { key line: Size, reason: Text }
 
@@ -21,7 +24,11 @@ pub data Reading {
 
 type Unreadable { reason: Text }
 
+pub fn is_too_long(text: Str) -> Bool { text.lines().size > most_lines }
+
 pub fn read_pairs(text: Str) -> Reading {
+  claim is_too_long(text) or result.dataset.points.size + result.skipped.size <= most_lines
+
   tidied = text.replace("\u{feff}", "").replace("\r\n", "\n").replace("\r", "\n")
   lines = tidied.lines()
   style = guess(lines)

@@ -81,6 +81,13 @@ test "a dataset reads back from its own text" {
   expect dataset.points.size == 2 and read_pairs(dataset.to_text()).dataset == dataset
 }
 
+test "a dataset's own text has no more lines than were pasted" (pairs: List<(i32, i32)>) {
+  text = each("", "x y\n", "Week y\n") + pairs.map(((x, y)) => "{x} {y}").join("\n")
+  dataset = read_pairs(text).dataset
+  expect dataset.to_text().lines().size <= text.lines().size
+  expect read_pairs(dataset.to_text()).dataset == dataset
+}
+
 test "an x that would overflow the formula is left out, though a tiny y is fine" {
   expect pairs_in("1e-300 1\n0 1e-300") == [(0.0, 1e-300)]
 }
