@@ -107,7 +107,7 @@ await test("too many cells are turned away for that, and not for their picture",
   await paste("1\t2\n".repeat(25_001));
   await expectDialog({
     draft: "",
-    findings: ["That's over 25,000 lines, too many to refit as you drag."],
+    findings: ["That's over 25,000 lines or 3 MB, too much to refit as you drag."],
   });
 });
 

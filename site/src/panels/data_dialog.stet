@@ -5,12 +5,13 @@ import ../rules/model { Model }
 import ../state/session
 import ../state/setup { Setup }
 import ../text/numbers { exact }
-import ../text/reading { Reading, is_too_long, most_lines, read_pairs }
+import ../text/reading { Reading, is_too_long, most_bytes, most_lines, read_pairs }
 import ../text/refusals { explain }
 
 const most_lines_listed = 4
 
-const too_long = "That's over {most_lines.with_commas()} lines, too many to refit as you drag."
+const too_long = "That's over {most_lines.with_commas()} lines or {most_bytes / 1_000_000} MB, "
+  + "too much to refit as you drag."
 
 var is_open = false
 
@@ -43,7 +44,9 @@ pub action show_file(files: List<File>) {
 
   file = files.first() else return
   show()
-  if await Files.read_text(file) is some(text) {
+  if Files.size(file) > most_bytes {
+    @complaint = too_long
+  } else if await Files.read_text(file) is some(text) {
     show_text(text)
   } else {
     @complaint = "That file isn't UTF-8 text. Paste its cells instead."

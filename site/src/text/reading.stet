@@ -11,6 +11,7 @@ const smallest_x = 1e-60
 
 // Far more than this would freeze the tab.
 pub const most_lines = 25_000
+pub const most_bytes = 3_000_000
 
 pub data Dataset { x_name: Text = "x", y_name: Text = "y", points: List<Point> = [] }
 pub data Skipped { key line: Size, reason: Text }
@@ -24,16 +25,24 @@ pub data Reading {
 
 type Unreadable { reason: Text }
 
-pub fn is_too_long(text: Str) -> Bool { text.lines().size > most_lines }
+fn tidy(text: Str) -> Text {
+  text.replace("\u{feff}", "").replace("\r\n", "\n").replace("\r", "\n")
+}
+
+pub fn is_too_long(text: Str) -> Bool {
+  text.size > most_bytes or tidy(text).lines().size > most_lines
+}
 
 pub fn read_pairs(text: Str) -> Reading {
   claim is_too_long(text) or result.dataset.points.size + result.skipped.size <= most_lines
 
-  tidied = text.replace("\u{feff}", "").replace("\r\n", "\n").replace("\r", "\n")
+  tidied = tidy(text)
   lines = tidied.lines()
   style = guess(lines)
   var found = Reading {}, is_first = true
   for index, line in lines {
+    invariant found.dataset.points.size + found.skipped.size <= index
+
     cells = style.cells(line)
     if cells.all(cell => cell.is_empty()) { continue }
     if replace(edit is_first, false) and is_header(cells) {
@@ -80,7 +89,9 @@ fn read_number(cell: Str, style: Notation) -> F64 {
 
 pub fn Dataset.to_text(self) -> Text {
   var writer = csv.Writer.for_programs(',', line_ending: :lf)
-  writer.write_row([@x_name, @y_name])
+
+  // A line of names that was never pasted could take the text over the limit.
+  if (@x_name, @y_name) != ("x", "y") { writer.write_row([@x_name, @y_name]) }
   for point in @points { writer.write_row(["{point.x}", "{point.y}"]) }
   writer.take_text()
 }
