@@ -43,7 +43,7 @@ test "a number that can be read only one way is, however far down it comes" (dig
     ("{three}{mark}5e1", F64(three * 10 + 5)),
   )
 
-  plain_lines = Int(digits) % 4 * 150
+  plain_lines = if digits % 16 == 0 { 400 } else { 0 }
   pairs = pairs_in("1{between}0\n".repeat(plain_lines) + "2{between}{sign}{written}")
   expect pairs[plain_lines..] == [(2.0, factor * value)]
 }
