@@ -1,5 +1,5 @@
 import test_tabs { css, open_tab }
-import ../helpers { are_near, drawn, open_with, valley }
+import ../helpers { add_knot, are_near, drawn, open_with, valley }
 
 with test_tabs
 
@@ -110,4 +110,15 @@ test "ys that are too small to score are turned down" {
   tab.paste(css("h1"), "1,2e-170\n2,9e-170\n3,4e-170")
   expect tab.is_disabled("Use this data")
   expect tab.has_text(css(".findings"), "These numbers are too extreme to fit. Try other units.")
+}
+
+test "knots that only a later split has room for survive an edit" {
+  tab = open_with(valley())
+  tab.click("Reshuffle")
+  for x in [24.0, 27.0] { add_knot(tab, x) }
+  tab.click("Paste data")
+  tab.click("Edit the current data")
+  expect tab.is_enabled("Use this data")
+  tab.click("Use this data")
+  expect tab.texts(css(".knot .place")) == ["24", "27"]
 }
