@@ -1,5 +1,6 @@
 import test_tabs { css, open_tab }
 import ../helpers { add_knot, are_near, drawn, open_with, valley }
+import ../state/examples { Example }
 
 with test_tabs
 
@@ -121,4 +122,16 @@ test "knots that only a later split has room for survive an edit" {
   expect tab.is_enabled("Use this data")
   tab.click("Use this data")
   expect tab.texts(css(".knot .place")) == ["24", "27"]
+}
+
+test "an edit that changes nothing leaves the split, the cards and the formula as they were" {
+  set_time_limit(120s)
+  tab = open_tab("/")
+  tab.click("Examples")
+  tab.click(Example.all[each(0..Example.all.size)].label)
+  for _ in 0..each(0, 1, 3) { tab.click("Reshuffle") }
+  results = css(".split-panel, .scoreboard, .formula")
+  before = tab.texts(results)
+  for button in ["Paste data", "Edit the current data", "Use this data"] { tab.click(button) }
+  expect tab.texts(results) == before
 }
