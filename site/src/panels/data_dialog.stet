@@ -73,8 +73,12 @@ pub view DataDialog() {
 
 view DataForm() {
   live reading = read_pairs(@draft)
-  live model = if @keeps_knots { session.study.model } else { Model { shape: :straight } }
-  live setup = Setup { dataset: Frozen.of(@reading.dataset), model: @model }
+  live dataset = Frozen.of(@reading.dataset)
+  live setup = if @keeps_knots {
+    Setup { dataset: @dataset, model: session.study.model, shuffle: session.shuffle }
+  } else {
+    Setup { dataset: @dataset, model: Model { shape: :straight } }
+  }
 
   // Several pastes into the field can add up to too much.
   live problem: Text? = if is_too_long(@draft) { too_long } else { problem_with(@setup) }

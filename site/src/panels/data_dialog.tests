@@ -126,10 +126,12 @@ test "knots that only a later split has room for survive an edit" {
 
 test "an edit that changes nothing leaves the split, the cards and the formula as they were" {
   set_time_limit(120s)
+  (example, reshuffles) =
+    each((Example.mirage, 0), (Example.sign_ups, 1), (Example.energy, 2), (Example.growth, 3))
   tab = open_tab("/")
   tab.click("Examples")
-  tab.click(Example.all[each(0..Example.all.size)].label)
-  for _ in 0..each(0, 1, 3) { tab.click("Reshuffle") }
+  tab.click(example.label)
+  for _ in 0..reshuffles { tab.click("Reshuffle") }
   results = css(".split-panel, .scoreboard, .formula")
   before = tab.texts(results)
   for button in ["Paste data", "Edit the current data", "Use this data"] { tab.click(button) }
