@@ -8,6 +8,15 @@ test "pairs that are pasted anywhere on the page get drawn" {
   expect are_near(drawn(open_with(valley()), "#trend", ".dots"), valley(), 0.05)
 }
 
+test "pairs can be pasted straight after typing a knot's position" {
+  tab = open_tab("/")
+  tab.type("Position of A", "44")
+  tab.press("enter")
+  tab.paste("Position of A", "1\t2\n3\t4\n5\t9")
+  expect tab.count(css("dialog")) == 1
+  expect tab.value("Pairs of numbers") == "1\t2\n3\t4\n5\t9"
+}
+
 test "the dialog says what it read, and what it will leave out" {
   tab = open_tab("/")
   tab.click("Paste data")
