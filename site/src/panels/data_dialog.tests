@@ -17,6 +17,24 @@ test "pairs can be pasted straight after typing a knot's position" {
   expect tab.value("Pairs of numbers") == "1\t2\n3\t4\n5\t9"
 }
 
+test "pairs reach the dialog from every stop of the Tab key" {
+  set_time_limit(120s)
+  tab = open_tab("/")
+  tab.focus("Examples")
+  while not tab.is_focused("Reshuffle") {
+    tab.press("tab")
+    tab.paste(css(":focus"), "1,2\n3,4")
+    expect tab.count(css("dialog")) == 1
+    tab.press("escape")
+  }
+}
+
+test "one cell stays in a knot's field, though a spreadsheet ends it with a line break" {
+  tab = open_tab("/")
+  tab.paste("Position of A", each("5", "5\n", "5\r\n"))
+  expect tab.count(css("dialog")) == 0 and tab.value("Position of A").trim() == "395"
+}
+
 test "the dialog says what it read, and what it will leave out" {
   tab = open_tab("/")
   tab.click("Paste data")
