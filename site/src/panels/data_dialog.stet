@@ -34,7 +34,10 @@ pub fn hear_paste(paste: TextEvent) {
 
   // A spreadsheet copies a picture of the cells with their text, and the drop zone would open that.
   paste.stop_propagation()
-  if paste.in_text_field and not is_too_long(paste.text) { return }
+
+  // The only field that takes several lines is the dialog's.
+  fits_field = @is_open or paste.text.trim().lines().size == 1
+  if paste.in_text_field and fits_field and not is_too_long(paste.text) { return }
   paste.prevent_default()
   show_text(paste.text)
 }
