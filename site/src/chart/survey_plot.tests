@@ -36,3 +36,10 @@ test "with three rows there's no room for a knot" {
   tab = open_with(valley()[..3])
   expect becomes_true(1s, () => tab.has_text(css("#survey"), "No place was found"))
 }
+
+test "the keyboard can add a knot where one far-off x crowds the rest together" {
+  tab = open_with(valley() + [Point { x: 9999.0, y: 9989.0 }])
+  expect becomes_true(1s, () => tab.is_visible("Add one at 20"))
+  tab.press_in("Add one at 20", "enter")
+  expect knot_x(tab, "A") == 20.0
+}
