@@ -1,8 +1,11 @@
+import random
 import test_tabs { becomes_true, css, wait }
 import ../helpers {
   add_knot, corner_at, drawn, knot_x, noisy_valley, open_with, typical, valley, withheld_errors,
 }
 import ../rules/model { Model }
+import ../state/setup { Setup }
+import ../text/reading { Dataset }
 import ../text/numbers { figure }
 
 with test_tabs
@@ -42,4 +45,16 @@ test "the keyboard can add a knot where one far-off x crowds the rest together" 
   expect becomes_true(1s, () => tab.is_visible("Add one at 20"))
   tab.press_in("Add one at 20", "enter")
   expect knot_x(tab, "A") == 20.0
+}
+
+test "a new knot is offered just when some place has room, however the xs are spread" {
+  set_time_limit(120s)
+  size = each(4..16)
+  var rng = random.new(size)
+  points = List.filled_by(size, _ => Point { x: (8.0 * rng.normal()).exp(), y: rng.normal() })
+  dataset = Frozen.of(Dataset { points })
+  has_room = points.any(point => Setup { dataset, model: corner_at(point.x) }.refusal() is none)
+  tab = open_with(points)
+  wait(1s)
+  expect tab.is_enabled(css(".lowest")) == has_room
 }
