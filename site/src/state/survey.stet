@@ -41,16 +41,10 @@ fn error_of(model: Model) -> F64? {
   round.error()
 }
 
-task try_each_place {
-  restart on @probe, session.dataset, session.shuffle
-
-  @found = none
-  trial = @probe else return
-  error_without = error_of(trial.others) else return
+fn runs_along(trial: Probe, take places: List<F64>) -> List<List<Point>> {
   places_per_frame = max(rows_per_frame / session.study.rows.size, 1)
-  most_places = if session.study.rows.size <= 1000 { 200.0 } else { 80.0 }
   var runs: List<List<Point>> = [[]]
-  for i, x in round_values(knots.least_x, knots.most_x, most_places) {
+  for i, x in places {
     if (i + 1) % places_per_frame == 0 { _ = await Window.next_frame() }
     match error_of(trial.others.placing(trial.at(x))) {
       some(error) => runs[runs.size - 1].push(Point { x, y: error })
@@ -58,5 +52,26 @@ task try_each_place {
     }
   }
 
-  @found = Survey { probe: trial, error_without, runs: runs.filter(run => not run.is_empty()) }
+  runs.filter(run => not run.is_empty())
+}
+
+// Up to 200 of the rows' own xs, from left to right.
+fn places_on_rows() -> List<F64> {
+  var xs = session.dataset.points.map(point => point.x).sorted()
+  xs.dedup()
+  xs.chunks(xs.size.ceil_div(200)).list().map(neighbors => neighbors[0])
+}
+
+task try_each_place {
+  restart on @probe, session.dataset, session.shuffle
+
+  @found = none
+  trial = @probe else return
+  error_without = error_of(trial.others) else return
+  most_places = if session.study.rows.size <= 1000 { 200.0 } else { 80.0 }
+  var runs = await runs_along(trial, round_values(knots.least_x, knots.most_x, most_places))
+
+  // Where the rows crowd together, all the room may lie between two of those places.
+  if runs.is_empty() { runs = await runs_along(trial, places_on_rows()) }
+  @found = Survey { probe: trial, error_without, runs }
 }
