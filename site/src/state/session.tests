@@ -58,6 +58,23 @@ test "undo brings back data that an example replaced, and a reload keeps it all"
   expect tab.is_visible("Split no. 2") and tab.texts(css(".total")) == totals
 }
 
+test "a reload keeps a tab's data, though another tab has pasted its own since" {
+  tab = open_with(valley())
+  _ = open_with(valley()[..9])
+  tab.reload()
+  expect tab.is_visible("The 41 rows")
+}
+
+test "a look at an example doesn't cost someone the data that they pasted" {
+  tab = open_with(valley())
+  tab.click("Examples")
+  tab.click("A sunflower's growth")
+  expect open_tab("/").is_visible("The 41 rows")
+  tab.reload()
+  tab.click("Undo")
+  expect tab.is_visible("The 41 rows")
+}
+
 test "another tab's reshuffle doesn't reach a drag in this one" {
   tab = open_with(valley())
   add_knot(tab, 10.0)
