@@ -1,3 +1,4 @@
+import random
 import test_tabs { css, open_tab }
 import ../helpers { add_knot, corner_at, hold, knot_x, open_with, point_at_x, shows_fit, valley }
 
@@ -73,6 +74,34 @@ test "a look at an example doesn't cost someone the data that they pasted" {
   tab.reload()
   tab.click("Undo")
   expect tab.is_visible("The 41 rows")
+}
+
+test "whatever two tabs do, a reload changes nothing, and a new tab has the latest pasted work" {
+  set_time_limit(120s)
+  work = css(".split-panel h2, .totals, .piecewise")
+  tabs = [open_with(valley()), open_tab("/")]
+  var latest = tabs[0].texts(work)
+  var rng = random.new(1)
+  for step in 0..12 {
+    (acting, other) = (tabs[step % 2], tabs[1 - step % 2])
+    shown = other.texts(work)
+    match rng.below(4) {
+      0 => acting.click("Reshuffle")
+      1 if acting.is_enabled("Undo") => acting.click("Undo")
+      2 => for button in ["Examples", "Energy use and the weather"] { acting.click(button) }
+      else => {
+        acting.paste(css("h1"), "1,2\n3,4\n5,{step}")
+        acting.click("Use this data")
+      }
+    }
+
+    if not acting.is_visible("This data is made up.") { latest = acting.texts(work) }
+    other.reload()
+    expect other.texts(work) == shown
+    fresh = open_tab("/")
+    expect fresh.texts(work) == latest
+    fresh.close()
+  }
 }
 
 test "another tab's reshuffle doesn't reach a drag in this one" {
