@@ -1,11 +1,11 @@
 // The study that's on the page, and the only ways in which it changes.
-import storage
 import extra/undo
 import ../rules/fit { Refusal }
 import ../rules/model { Knot, KnotId, Model }
 import ../rules/score { rounding_noise }
 import ../text/numbers { figure }
 import ./examples { Example }
+import ./saves
 import ./setup { Setup }
 import ./workspace { Workspace }
 
@@ -13,11 +13,8 @@ const most_reshuffles = 50
 
 const most_undo_steps = 200
 
-// This is only read as the page opens, so one tab never changes what another is showing.
-live saved = storage.slot<Setup?>("setup", none)
-
-var workspace = first_workspace(@saved.value)
-var history = undo.History<Setup>.new(max_steps: most_undo_steps)
+var workspace = first_workspace()
+var history = first_history(@workspace.settled)
 
 // Why the latest change was turned down, if it was.
 pub var refusal: Refusal? = none
@@ -34,14 +31,16 @@ pub live can_redo = @history.can_redo()
 pub live residuals = @study.residuals()
 pub live noise = rounding_noise(@study.rows)
 
-fn first_workspace(saved_setup: Setup?) -> Workspace {
-  first = if saved_setup is some(last) and last.refusal() is none {
-    last
-  } else {
-    Example.sign_ups.setup()
-  }
-
+fn first_workspace() -> Workspace {
+  first = saves.latest() else Example.sign_ups.setup()
   Workspace(first) catch _ { panic("the first setup was refused") }
+}
+
+// If the page is reloaded on an example, Undo still leads back to the pasted data.
+fn first_history(first: Setup) -> undo.History<Setup> {
+  var steps = undo.History<Setup>.new(max_steps: most_undo_steps)
+  if first.is_example() and saves.latest_pasted() is some(pasted) { steps.record(pasted) }
+  steps
 }
 
 // An error that's only rounding is written as 0.
@@ -94,7 +93,7 @@ fn record_step(take before: Setup) {
   @refusal = none
   if before == @workspace.settled { return }
   @history.record(before)
-  @saved.set(@workspace.settled)
+  saves.save(@workspace.settled)
 }
 
 pub fn step_back() {
@@ -112,7 +111,7 @@ pub fn step_forward() {
 fn restore(take accepted: Setup) {
   @workspace = Workspace(accepted) catch _ { panic("a setup that was once accepted was refused") }
   @refusal = none
-  @saved.set(accepted)
+  saves.save(accepted)
 }
 
 // No step of a drag makes a Workspace, which is the only way to get another split.

@@ -114,32 +114,38 @@ test "another tab's reshuffle doesn't reach a drag in this one" {
   expect tab.is_visible("Split no. 1") and tab.texts(css(".total")) == totals
 }
 
-test "the page opens on the latest change in any tab, and a drag counts once it's let go" {
+test "a new tab opens on the latest change in any tab, and a drag counts once it's let go" {
   tab = open_with(valley())
   add_knot(tab, 10.0)
   other = open_tab("/")
   other.click("Reshuffle")
   hold(tab, 10.0, 15.0)
-  other.reload()
-  expect knot_x(other, "A") == 10.0 and other.is_visible("Split no. 2")
+  during = open_tab("/")
+  expect knot_x(during, "A") == 10.0 and during.is_visible("Split no. 2")
   tab.pointer_up()
-  other.reload()
-  expect knot_x(other, "A") == 15.0 and other.is_visible("Split no. 1")
+  afterward = open_tab("/")
+  expect knot_x(afterward, "A") == 15.0 and afterward.is_visible("Split no. 1")
 }
 
-test "a save that's damaged or would be refused gives way to the example" {
+test "a save that's damaged or would be refused gives way to the other, and then to the example" {
   tab = open_with(valley())
   add_knot(tab, 10.5)
   text = tab.stored(:local, "setup") else ""
-  tab.store(:local, "setup", each(text.replace("10.5", "99.5"), "[oops"))
+  damaged = each(text.replace("10.5", "99.5"), "[oops")
+  tab.store(:session, "tab-setup", damaged)
   tab.reload()
-  expect knot_x(tab, "A") == 39.0
+  expect knot_x(tab, "A") == 10.5
+  tab.store(:session, "tab-setup", damaged)
+  tab.store(:local, "setup", damaged)
+  tab.reload()
+  expect knot_x(tab, "A") == 39.0 and tab.is_disabled("Undo")
 }
 
 test "so does one whose knots share a letter, since each would be scored without both" {
   tab = open_tab("/")
   tab.click("Reshuffle")
   text = tab.stored(:local, "setup") else ""
+  tab.store(:session, "tab-setup", none)
   tab.store(:local, "setup", text.replace(`"id":1`, `"id":0`))
   tab.reload()
   expect tab.texts(css(".verdict")) == ["Useful", "Too close to call"]

@@ -17,6 +17,8 @@ pub data Setup {
 
 pub Setup is Json
 
+pub fn Setup.is_example(self) -> Bool { not @story.is_empty() }
+
 pub fn Setup.study(self) -> Study fails Refusal { Study(deal(@dataset.points, @shuffle), @model) }
 
 pub fn Setup.refusal(self) -> Refusal? {
