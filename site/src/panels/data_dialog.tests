@@ -60,6 +60,24 @@ test "too little data is refused, and the draft survives closing the dialog" {
   expect tab.value("Pairs of numbers") == "1,2\n3,4"
 }
 
+test "typed rows survive a reload" {
+  tab = open_tab("/")
+  tab.click("Paste data")
+  tab.type("Pairs of numbers", "1,2\n3,4")
+  tab.reload()
+  tab.click("Paste data")
+  expect tab.value("Pairs of numbers") == "1,2\n3,4"
+}
+
+test "typed rows can be brought back after a paste beside the field" {
+  tab = open_tab("/")
+  tab.click("Paste data")
+  tab.type("Pairs of numbers", "1,2\n3,4")
+  tab.paste("Keep the knots", "5,9")
+  tab.click("Bring back earlier text")
+  expect tab.value("Pairs of numbers") == "1,2\n3,4"
+}
+
 test "a dropped file is read, and can be edited later" {
   tab = open_tab("/")
   tab.add_file("sheet.xlsx", "application/zip", [0xff, 0xfe, 0x00])
