@@ -78,6 +78,31 @@ test "typed rows can be brought back after a paste beside the field" {
   expect tab.value("Pairs of numbers") == "1,2\n3,4"
 }
 
+test "every text that's replaced, in whatever way, can be brought back" {
+  set_time_limit(120s)
+  tab = open_with(valley()[..3])
+  tab.click("Paste data")
+  tab.type("Pairs of numbers", "typed")
+  for text in ["second", "third"] {
+    match each("paste", "close and paste", "drop") {
+      "paste" => tab.paste(css("dialog h2"), text)
+      "close and paste" => {
+        tab.press_in("Cancel", "escape")
+        tab.paste(css("h1"), text)
+      }
+      else => {
+        tab.add_file(text, "text/csv", text.bytes)
+        tab.drop_files(css("dialog h2"), [text])
+      }
+    }
+  }
+
+  for text in ["second", "typed", "third"] {
+    tab.click("Bring back earlier text")
+    expect tab.value("Pairs of numbers") == text
+  }
+}
+
 test "a dropped file is read, and can be edited later" {
   tab = open_tab("/")
   tab.add_file("sheet.xlsx", "application/zip", [0xff, 0xfe, 0x00])
