@@ -54,6 +54,9 @@ async function test(title, steps) {
     await tab.close();
     throw failure;
   });
+
+  // The draft would outlast the next test's reload.
+  await tab.run(() => sessionStorage.clear());
 }
 
 await test("a picture alone does reach the drop zone, which can't use it", async () => {

@@ -1,3 +1,4 @@
+import storage
 import uploads
 import extra/code_view
 import widgets/dialog
@@ -15,18 +16,41 @@ const too_long = "That's over {most_lines.with_commas()} lines or {most_bytes / 
 
 var is_open = false
 
-// This outlasts the dialog, so a stray click outside it loses nothing.
-var draft = ""
+// The draft outlasts the dialog, so neither a stray click outside it nor a reload loses anything.
+live saved_draft = storage.slot<Text>("draft", "", area: :session)
+var draft = @saved_draft.value
 var keeps_knots = false
+
+// The drafts that a paste or a file has replaced, with the latest last.
+var earlier_drafts: List<Text> = []
 
 // Why the latest file or paste never reached the field.
 var complaint = ""
+
+task save_draft {
+  restart on @draft
+
+  if @draft != @saved_draft.value { @saved_draft.set(@draft) }
+}
 
 pub fn show() { (@is_open, @complaint) = (true, "") }
 
 pub fn show_text(text: Str) {
   show()
-  if is_too_long(text) { @complaint = too_long } else { (@draft, @keeps_knots) = (text, false) }
+  if is_too_long(text) {
+    @complaint = too_long
+    return
+  }
+
+  if not @draft.is_blank() and @draft != text { @earlier_drafts.push(@draft) }
+  (@draft, @keeps_knots) = (text, false)
+}
+
+// The drafts take turns, so this loses none either.
+fn bring_back() {
+  earlier = @earlier_drafts.pop() else return
+  if not @draft.is_blank() { @earlier_drafts.insert(0, @draft) }
+  (@draft, @complaint) = (earlier, "")
 }
 
 pub fn hear_paste(paste: TextEvent) {
@@ -89,6 +113,7 @@ view DataForm() {
   fn accept() {
     session.open(@setup)
     (@draft, @keeps_knots, @is_open) = ("", false, false)
+    @earlier_drafts.clear()
   }
 
   <form on.submit={accept()} on.paste={hear_paste(event)}>
@@ -133,6 +158,11 @@ view DataForm() {
       if not @draft.is_blank() and @problem is some(problem) { <p class="danger">{problem}</p> }
     </div>
     <footer>
+      if not @earlier_drafts.is_empty() {
+        <button type="button" class="ghost" on.click={bring_back()}>
+          "Bring back earlier text"
+        </button>
+      }
       <button type="button" on.click={@is_open = false}>"Cancel"</button>
       <button class="primary" disabled={@problem is not none}>"Use this data"</button>
     </footer>

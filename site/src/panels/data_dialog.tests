@@ -85,7 +85,7 @@ test "every text that's replaced, in whatever way, can be brought back" {
   tab.type("Pairs of numbers", "typed")
   for text in ["second", "third"] {
     match each("paste", "close and paste", "drop") {
-      "paste" => tab.paste(css("dialog h2"), text)
+      "paste" => tab.paste("Cancel", text)
       "close and paste" => {
         tab.press_in("Cancel", "escape")
         tab.paste(css("h1"), text)
