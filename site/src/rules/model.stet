@@ -112,6 +112,11 @@ pub proof fn takes_away_one_knot(model: Model, i: Int) {
 
 // Adds the knot, in place of any that has its id.
 pub fn Model.placing(self, knot: Knot) -> Model {
+  claim result.shape == @shape
+  claim any i, placed in result.knots {
+    identical(placed, knot) and identical(result.knots.without(i), @without(knot.id).knots)
+  }
+
   var model = @without(knot.id)
   model.knots.insert(model.knots.count(other => other.x < knot.x), knot)
   model

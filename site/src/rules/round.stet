@@ -3,7 +3,7 @@ import ./curve { Curve }
 import ./fit { Refusal, fit }
 import ./model { Model }
 import ./split { Row, fold_count, kept }
-import ./support { determines }
+import ./support { determines, is_short }
 
 pub data Round {
   // For each fold, the line that was fitted without it.
@@ -32,6 +32,10 @@ pub fn cross_validate(rows: [Row], model: Model) -> Round fails Refusal {
 
   claim if succeeds {
     every fold in 0..fold_count { determines(kept(rows, fold), model) }
+  }
+
+  claim if fails :too_few_points(stretch, _) {
+    any fold in 0..fold_count { is_short(stretch, kept(rows, fold), model) }
   }
 
   var curves = List<Curve>()

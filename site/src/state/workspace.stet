@@ -40,6 +40,9 @@ pub fn Workspace.begin_drag(edit self, knot: Knot) { @dragged = knot }
 pub fn Workspace.drag_to(edit self, x: F64) fails Refusal {
   claim identical(@settled, old @settled) and identical(@dragged, old @dragged)
   claim if fails or @dragged is none { identical(self, old self) }
+  claim if succeeds and @dragged is some(knot) {
+    identical(@study.model, (old @study.model).placing(Knot { ..knot, x }))
+  }
 
   if @dragged is some(knot) { @study.refit(@study.model.placing(Knot { ..knot, x })) }
 }
