@@ -27,6 +27,6 @@ fn is_pasted(saved: Setup?) -> Bool { saved is some(setup) and not setup.is_exam
 
 // An example is always in the menu, so it never takes the place of someone's own data.
 pub fn save(setup: Setup) {
-  @in_tab.set(setup)
-  if not (setup.is_example() and is_pasted(@in_browser.value)) { @in_browser.set(setup) }
+  @in_tab.set(copy setup)
+  if not (setup.is_example() and is_pasted(@in_browser.value)) { @in_browser.set(copy setup) }
 }

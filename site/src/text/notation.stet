@@ -71,7 +71,8 @@ pub fn Notation.number(self, cell: Str) -> F64? {
 }
 
 fn is_grouped(whole: Str, grouper: Str) -> Bool {
-  groups = (whole.strip_prefix("-") else whole.strip_prefix("+") else whole).split_text(grouper).list()
+  groups =
+    (whole.strip_prefix("-") else whole.strip_prefix("+") else whole).split_text(grouper).list()
   1 <= groups[0].size <= 3
     and not groups[0].starts_with("0")
     and groups[1..].all(group => group.size == 3 and group.bytes.all(byte => byte.is_digit()))
