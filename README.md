@@ -9,9 +9,23 @@ earned. It has no server. It's written in Stet, whose pages are experimental.
     stet prove             # proves the claims
     stet release           # writes the site to site/dist
 
+## Questions for the owner
+
+- **How much should count as rounding?** Today it's about a billionth of the ys' range, and more if
+  the xs or ys have more digits than a float holds. So a real bend of 14 in ys that span 1e11 shows
+  errors of 0 and isn't earned. Yet cubics on an exact line, with one x thousands of times further
+  out than the rest span, can magnify rounding past it and earn a knot. An allowance that's worked
+  out for each fit would be closer in both cases, and harder to explain.
+- **Should the dialog let you choose the notation?** It guesses. In `950`, `1.200`, `1.350`, the dots
+  are read as decimal points, even after a semicolon. In three tabbed columns with gaps, any two
+  cells of a line can be taken for a pair. The dialog's summary is the only warning.
+- **Should more than one study be kept?** Once its tabs are closed, only the latest pasted data and
+  its knots remain, without the steps to undo or the dialog's text. No button erases that save.
+
 ## Using it
 
-- **Paste** two columns anywhere on the page, drop a CSV file on it, or pick an example.
+- **Paste** two columns anywhere on the page, drop a CSV file on it, or pick an example. If that
+  replaces text in the dialog, **Bring back earlier text** returns it.
 - **Click** the chart to add a knot, and **drag** it. Escape cancels a drag. The arrow keys and
   Delete work on a knot too, and Ctrl+Z undoes any change.
 - Make the pieces straight, quadratic or cubic, and each knot **sharp or smooth**.
@@ -27,10 +41,10 @@ drag in a `Workspace` (site/src/state). Their claims are proved for calls that r
 
 | Rule | Proved | Only tested |
 |-|-|-|
-| Every row is withheld exactly once in a round. | Each row is in one of five folds and gets one error, from the line fitted to the other four. The withheld error is the root mean square of all those errors. | The folds are even, and spread along the line. |
-| The split stays fixed during a drag. | No change to a workspace alters a row or its fold, and a new workspace has no drag. The functions that grab, move, drop and put back a knot never make a new one. Only opening the page, new data, Reshuffle, Undo and Redo do. | The pointer's events call just those functions, and nothing swaps in a workspace that was made earlier. |
+| Every row is withheld exactly once in a round. | Each row is in one of five folds and gets one error, from the line fitted to the other four. The withheld error is the root mean square of all those errors. The ys have no effect on the split. | The folds are even and spread along the line, and rows that share an x are dealt at random. |
+| The split stays fixed during a drag. | No change to a workspace alters a row or its fold, and a new workspace has no drag. A drag moves its knot and no other. The functions that grab, move, drop and put back a knot never make a new one. Only opening the page, new data, Reshuffle, Undo and Redo do. | The pointer's events call just those functions, and nothing swaps in a workspace that was made earlier. |
 | A knot is useful only if it lowers the withheld error. | "With it" is this study's withheld error, and "Without it" is the one on the same split with just that knot gone. "Useful" and "Too close to call" both mean that the first is strictly lower. "It raises" means that it's higher, and "doesn't change" that they differ by no more than rounding. A fold counts as helped only if its own error is lower. | Telling "Useful" from "Too close to call", how much counts as rounding, and that real bends and helped folds get their credit. |
-| Pieces with too few points are refused. | In a study, each piece has at least 2, 3 or 4 different xs, as it's straight, quadratic or cubic, whichever fold is withheld. A fit that gives that refusal names a piece that's really short. A refused change leaves the workspace as it was. | A study whose pieces all have enough points is accepted. |
+| Pieces with too few points are refused. | In a study, each piece has at least 2, 3 or 4 different xs, as it's straight, quadratic or cubic, whichever fold is withheld. A fit or a round that gives that refusal names a piece that's really short. A refused change leaves the workspace as it was. | A study whose pieces all have enough points is accepted. |
 | Each row is in exactly one piece. | A study's knots run strictly from left to right, and each row is in one piece. Its line, and each fold's, changes pieces at those knots, and predicts a row by the piece that it's in. | The pieces meet, are smooth where they should be, and have the least squared error. |
 
 **Where the proofs stop.** They say which rows and knots each line was fitted to, and nothing of the
@@ -49,7 +63,8 @@ and Escape fit an earlier line again, and would panic if it were now refused.
   with the fitted line. No test runs them in a real spreadsheet, Python or R.
 - test/spreadsheet_paste.mjs pastes text with a picture, as a spreadsheet copies it, into the built
   site in Chromium. No other browser is tried.
-- Reading pasted text, the limits, undo and saving have their own tests.
+- Reading pasted text, the limits, undo and saving have their own tests. All that's proved of them is
+  that text within the limit gives at most 25,000 rows.
 
 ## What the brief left open
 
@@ -62,10 +77,14 @@ and Escape fit an earlier line again, and would panic if it were now refused.
   Straight pieces can't do that, so asking for a smooth knot makes them quadratic.
 - **Each piece needs enough points of its own,** even where its neighbors would pin it down. A point
   that's on a knot belongs to the piece on its right. Reshuffle skips a split that leaves one short.
-- **The limits** are 12 knots, 25,000 pasted lines, numbers up to 1e60, and xs that are 0 or at least
-  1e-60 in size. Dates aren't read. Lines that can't be used are reported before you accept the data.
-- **The latest change in any tab is saved** in the browser, and is what the page next opens on.
-  A save that can't be read or fitted, or whose knots share a letter, gives way to the first example.
+- **Keep the knots** keeps the split's number too, so an edit that changes no x changes no fold.
+- **The limits** are 12 knots, 25,000 pasted lines or 3 MB, numbers up to 1e60, xs that are 0 or at
+  least 1e-60 in size, and ys that are all the same or span at least 1e-60. Dates aren't read. Lines
+  that can't be used are reported before you accept the data.
+- **A reload keeps that tab's work,** and the text in its dialog. A new tab opens on the latest change
+  in any tab, except that an example never replaces pasted data. After a reload on an example, Undo
+  leads back to that data. A save that can't be read or fitted, or whose knots share a letter, is
+  passed over, and with none left the page opens on the first example.
 
 ## The code
 
