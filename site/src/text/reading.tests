@@ -96,3 +96,23 @@ test "numbers are taken right up to the limits, and no further" {
   expect pairs_in("1e60 -1e60\n1.1e60 1\n1 -1.1e60\n-1e-60 1\n-9e-61 1")
     == [(1e60, -1e60), (-1e-60, 1.0)]
 }
+
+fn reported_in(text: Str) -> List<Int> { read_pairs(text).skipped.map(skipped => skipped.line) }
+
+test "a gap in tabbed columns doesn't pull in the next column" {
+  text = "1\t10\t\n2\t\t700\n3\t12\t\n\t13\t710\n5\t14\t\n6\t15\t"
+  expect pairs_in(text) == [(1.0, 10.0), (3.0, 12.0), (5.0, 14.0), (6.0, 15.0)]
+  expect reported_in(text) == [2, 4]
+}
+
+test "a space separates nothing in tabbed text" {
+  text = "1\t10\n2\t11\n\t1 200\n4\t13\n5\t14"
+  expect pairs_in(text) == [(1.0, 10.0), (2.0, 11.0), (4.0, 13.0), (5.0, 14.0)]
+  expect reported_in(text) == [3]
+}
+
+test "a tabbed column that's empty on every line is ignored" {
+  text = each("\t1\t2\n\t2\t3\n\t3\t5", "1\t\t2\n2\t\t3\n3\t\t5")
+  expect pairs_in(text) == [(1.0, 2.0), (2.0, 3.0), (3.0, 5.0)]
+  expect reported_in(text) == []
+}
