@@ -1,3 +1,5 @@
+import random
+
 fn pairs_in(text: Str) -> List<(F64, F64)> {
   read_pairs(text).dataset.points.map(point => (point.x, point.y))
 }
@@ -115,4 +117,39 @@ test "a tabbed column that's empty on every line is ignored" {
   text = each("\t1\t2\n\t2\t3\n\t3\t5", "1\t\t2\n2\t\t3\n3\t\t5")
   expect pairs_in(text) == [(1.0, 2.0), (2.0, 3.0), (3.0, 5.0)]
   expect reported_in(text) == []
+}
+
+// Each number says where it is in the sheet, so one from the wrong cell shows.
+fn number_at(line: Int, column: Int) -> F64 { F64(10 * line + column) }
+
+// Two columns are mostly full, and the others are empty or nearly so.
+fn draw_sheet(edit rng: random.Rng) -> List<List<Text>> {
+  var tenths_full: List<Int> = [9, 9, rng.below(4), 0, 0]
+  rng.shuffle(edit tenths_full)
+  List.filled_by(1 + rng.below(8), line => List.filled_by(5, column => {
+    if rng.below(10) >= tenths_full[column] { return " ".repeat(rng.below(2)) }
+    "{number_at(line, column)}{if rng.below(10) == 0 { " 200" } else { "" }}"
+  }))
+}
+
+test "tabbed rows all come from the same two columns, and any other line is reported" (seed: u16) {
+  var rng = random.new(seed)
+  for _ in 0..20 {
+    sheet = draw_sheet(edit rng)
+    filled = sheet.map(cells => [0, 1, 2, 3, 4].filter(column => not cells[column].is_blank()))
+    if filled.count(it => it.size > 1) <= filled.count(it => it.size == 1) { continue }
+
+    used = [0, 1, 2, 3, 4].filter(column => filled.any(columns => columns.has(column)))
+    var pairs = List<(F64, F64)>(), reported = List<Int>()
+    for line, columns in filled {
+      if columns == used[..2] and columns.all(column => not sheet[line][column].has(' ')) {
+        pairs.push((number_at(line, used[0]), number_at(line, used[1])))
+      } else if not columns.is_empty() {
+        reported.push(line + 1)
+      }
+    }
+
+    text = sheet.map(cells => cells.join("\t")).join("\n")
+    expect (pairs_in(text), reported_in(text)) == (pairs, reported)
+  }
 }
