@@ -17,8 +17,7 @@ earned. It has no server. It's written in Stet, whose pages are experimental.
   out than the rest span, can magnify rounding past it and earn a knot. An allowance that's worked
   out for each fit would be closer in both cases, and harder to explain.
 - **Should the dialog let you choose the notation?** It guesses. In `950`, `1.200`, `1.350`, the dots
-  are read as decimal points, even after a semicolon. In three tabbed columns with gaps, any two
-  cells of a line can be taken for a pair. The dialog's summary is the only warning.
+  are read as decimal points, even after a semicolon. The dialog's summary is the only warning.
 - **Should more than one study be kept?** Once its tabs are closed, only the latest pasted data and
   its knots remain, without the steps to undo or the dialog's text. No button erases that save.
 
@@ -78,6 +77,10 @@ and Escape fit an earlier line again, and would panic if it were now refused.
 - **Each piece needs enough points of its own,** even where its neighbors would pin it down. A point
   that's on a knot belongs to the piece on its right. Reshuffle skips a split that leaves one short.
 - **Keep the knots** keeps the split's number too, so an edit that changes no x changes no fold.
+- **Tabbed text keeps its columns.** Text is tabbed when more than half of the lines that aren't
+  blank have a tab between two values. Then an empty cell keeps its place, and a space separates
+  nothing. Columns that are empty on every line are ignored, as is padding at a line's end. x and y
+  are the first two columns left, and a line that isn't just those two numbers is reported.
 - **The limits** are 12 knots, 25,000 pasted lines or 3 MB, numbers up to 1e60, xs that are 0 or at
   least 1e-60 in size, and ys that are all the same or span at least 1e-60. Dates aren't read. Lines
   that can't be used are reported before you accept the data.

@@ -1,7 +1,8 @@
 // Turns pasted text into points, and accounts for every line that it can't use.
 import csv
 import ../rules/curve { Point }
-import ./notation { Comma, Notation, guess }
+import ./notation { Comma }
+import ./sheet { split, value_count }
 
 // Scoring takes fourth powers of the errors, which would overflow not far beyond this.
 const largest_number = 1e60
@@ -37,26 +38,25 @@ pub fn read_pairs(text: Str) -> Reading {
   claim is_too_long(text) or result.dataset.points.size + result.skipped.size <= most_lines
 
   tidied = tidy(text)
-  lines = tidied.lines()
-  style = guess(lines)
+  pasted = split(tidied.lines())
+  comma = pasted.guess_comma()
   var found = Reading {}, is_first = true
-  for index, line in lines {
+  for index, cells in pasted.lines {
     invariant found.dataset.points.size + found.skipped.size <= index
 
-    cells = style.cells(line)
-    if cells.all(cell => cell.is_empty()) { continue }
+    if value_count(cells) == 0 { continue }
     if replace(edit is_first, false) and is_header(cells) {
       found.dataset = Dataset { x_name: cells[0], y_name: cells[1] }
       continue
     }
 
-    point = read_point(cells, style) catch problem {
+    point = read_point(cells, comma) catch problem {
       found.skipped.push(Skipped { line: index + 1, reason: problem.reason })
       continue
     }
 
     found.dataset.points.push(point)
-    if cells.any(cell => cell.has(',')) { found.comma = style.comma }
+    if cells.any(cell => cell.has(',')) { found.comma = comma }
   }
 
   found
@@ -71,17 +71,24 @@ fn starts_like_number(cell: Str) -> Bool {
   cell[0].is_digit() or ["-", "−", "+", "."].any(sign => cell.starts_with(sign))
 }
 
-fn read_point(cells: [Text], style: Notation) -> Point {
-  [x, y] = cells
-    else fail Unreadable { reason: "it has {cells.size.with_noun("value", "values")}, not two" }
-  point = Point { x: read_number(x, style), y: read_number(y, style) }
+fn read_point(cells: [Text], comma: Comma) -> Point {
+  [x, y] = cells else {
+    count = value_count(cells)
+    if count == 2 {
+      fail Unreadable { reason: "its values aren't in the first two columns" }
+    }
+
+    fail Unreadable { reason: "it has {count.with_noun("value", "values")}, not two" }
+  }
+
+  point = Point { x: read_number(x, comma), y: read_number(y, comma) }
   if 0.0 < point.x.abs() < smallest_x { fail Unreadable { reason: "its x is too close to zero" } }
   point
 }
 
-fn read_number(cell: Str, style: Notation) -> F64 {
+fn read_number(cell: Str, comma: Comma) -> F64 {
   if cell.is_empty() { fail Unreadable { reason: "a value is missing" } }
-  number = style.number(cell)
+  number = comma.number(cell)
     else fail Unreadable { reason: "“{cell.first_bytes(24)}” isn't a number" }
   if number.abs() > largest_number { fail Unreadable { reason: "a number is too large" } }
   number

@@ -119,6 +119,25 @@ test "a tabbed column that's empty on every line is ignored" {
   expect reported_in(text) == []
 }
 
+test "a header or a stray quote keeps its place beside an empty column" {
+  text = "\tYear\tSales\t\n\t1\t2\n\t2\t\"3\n\t3\t5"
+  expect read_pairs(text).dataset.y_name == "Sales"
+  expect pairs_in(text) == [(1.0, 2.0), (3.0, 5.0)] and reported_in(text) == [3]
+}
+
+test "text is tabbed only if more than half of the lines that aren't blank are" {
+  expect reported_in("1\t2\n2 3\n3\t4\n4 5\t") == []
+  expect reported_in("1\t2\n2 3\n\n \t\n\n3\t4") == [2]
+}
+
+test "a gap isn't counted as a value" {
+  expect read_pairs("1\t\t2\n1\t2\t\t3\n\t\t1").skipped.map(skipped => skipped.reason) == [
+    "its values aren't in the first two columns",
+    "it has 3 values, not two",
+    "it has 1 value, not two",
+  ]
+}
+
 // Each number says where it is in the sheet, so one from the wrong cell shows.
 fn number_at(line: Int, column: Int) -> F64 { F64(10 * line + column) }
 
