@@ -1,4 +1,5 @@
-import test_tabs { css, open_tab }
+import csv
+import test_tabs { BrowserTab, css, open_tab }
 import ../helpers { add_knot, are_near, drawn, open_with, valley }
 import ../state/examples { Example }
 
@@ -206,4 +207,72 @@ test "an edit that changes nothing leaves the split, the cards and the formula a
   before = tab.texts(results)
   for button in ["Paste data", "Edit the current data", "Use this data"] { tab.click(button) }
   expect tab.texts(results) == before
+}
+
+const sales = "1;950\n2;1.200\n3;1.350\n4;980\n5;1.100"
+
+const sales_warning =
+  "“1.200” could be 1200 or 1.2. Pick Comma for the first, or Point for the second."
+
+fn dialog_with(text: Str) -> BrowserTab {
+  tab = open_tab("/")
+  tab.paste(css("h1"), text)
+  tab
+}
+
+// The decimal mark that the dialog shows, and then all that it says of the text.
+fn says(tab: BrowserTab) -> List<Text> {
+  tab.texts(css("[aria-label='Decimal mark'] [aria-pressed=true], .findings p"))
+}
+
+fn fitted_ys(tab: BrowserTab) -> List<Text> {
+  tab.click("Use this data")
+  tab.click("Download CSV")
+  csv.rows(tab.downloads()[0].text(), ',')[1..].map(cells => cells[2])
+}
+
+test "European thousands start on Comma, with a warning that goes once she picks" {
+  tab = dialog_with(sales)
+  expect says(tab) == ["Comma", "5 rows: x from 1 to 5, y from 950 to 1350.", sales_warning]
+  tab.click("Point")
+  expect says(tab) == ["Point", "5 rows: x from 1 to 5, y from 1.1 to 980."]
+}
+
+test "a pick lasts through typing and a reload, and its numbers are the ones fitted" {
+  tabbed = sales.replace(";", "\t")
+  tab = dialog_with(tabbed)
+  expect says(tab) == ["Point", "5 rows: x from 1 to 5, y from 1.1 to 980.", sales_warning]
+  tab.click("Comma")
+  tab.type("Pairs of numbers", tabbed + "\n6\t1.400")
+  tab.reload()
+  tab.click("Paste data")
+  expect says(tab) == ["Comma", "6 rows: x from 1 to 6, y from 950 to 1400."]
+  expect fitted_ys(tab) == ["950", "1200", "1350", "980", "1100", "1400"]
+}
+
+test "the mark that reads more lines needs no warning, and the other reports what doesn't fit" {
+  tab = dialog_with("1;1.200\n2;1.350\n3;980,5\n4;1.100,5")
+  expect says(tab) == [
+    "Comma",
+    "4 rows: x from 1 to 4, y from 980.5 to 1350.",
+    "Commas inside numbers are read as decimal marks.",
+  ]
+  tab.paste("Cancel", "1;0.5\n2;1.25\n3;2.125\n4;3")
+  expect says(tab) == ["Point", "4 rows: x from 1 to 4, y from 0.5 to 3."]
+  tab.click("Comma")
+  expect says(tab)[..4] == [
+    "Comma",
+    "2 rows: x from 3 to 4, y from 3 to 2125.",
+    "Line 1 will be left out: “0.5” isn't a number with a decimal comma.",
+    "Line 2 will be left out: “1.25” isn't a number with a decimal comma.",
+  ]
+}
+
+test "the current data is edited on Point, whatever was picked before" {
+  tab = dialog_with("1\t1.125\n2\t2.375\n3\t3.625\n4\t4.875")
+  for button in ["Use this data", "Paste data", "Comma", "Edit the current data"] {
+    tab.click(button)
+  }
+
+  expect says(tab) == ["Point", "4 rows: x from 1 to 4, y from 1.125 to 4.875."]
 }
