@@ -276,3 +276,57 @@ test "the current data is edited on Point, whatever was picked before" {
 
   expect says(tab) == ["Point", "4 rows: x from 1 to 4, y from 1.125 to 4.875."]
 }
+
+table Step        | replaces_text: Bool {
+  type_a_line     | false
+  paste_a_line    | false
+  paste_too_much  | false
+  paste_over_all  | true
+  clear_and_paste | true
+  paste_beside    | true
+  drop_a_file     | true
+  bring_back      | true
+}
+
+test "a pick holds until its text is replaced, and what the dialog shows is what's fitted" {
+  set_time_limit(240s)
+  (three_lines, last_line) = ("1\t1.100\n2\t1.200\n3\t1.300", "\n4\t1.400")
+  (field, text) = ("Pairs of numbers", three_lines + last_line)
+  step = each(Step.all)
+  tab = dialog_with(text)
+  tab.paste("Cancel", if step == :paste_too_much { text[..] } else { three_lines })
+  tab.click("Comma")
+  match step {
+    :type_a_line => tab.type(field, text)
+    :paste_a_line => tab.paste(field, last_line)
+    :paste_too_much => tab.paste("Cancel", "1\n".repeat(25_001))
+    :paste_over_all => {
+      tab.press_in(field, "ctrl+a")
+      tab.paste(field, text)
+    }
+    :clear_and_paste => {
+      tab.type(field, "")
+      tab.paste(field, text)
+    }
+    :paste_beside => tab.paste("Cancel", text)
+    :drop_a_file => {
+      tab.add_file("sales.tsv", "text/plain", text.bytes)
+      tab.drop_files(css("dialog h2"), ["sales.tsv"])
+    }
+    :bring_back => tab.click("Bring back earlier text")
+  }
+
+  (mark, ys) = if step.replaces_text {
+    ("Point", ["1.1", "1.2", "1.3", "1.4"])
+  } else {
+    ("Comma", ["1100", "1200", "1300", "1400"])
+  }
+
+  said = says(tab)
+  expect said[..2] == [mark, "4 rows: x from 1 to 4, y from {ys[0]} to {ys[3]}."]
+  expect tab.has_text(css(".findings"), "“1.100” could be") == step.replaces_text
+  tab.reload()
+  tab.click("Paste data")
+  expect says(tab) == said
+  expect fitted_ys(tab).join(" ") == ys.join(" ")
+}

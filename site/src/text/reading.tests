@@ -172,3 +172,35 @@ test "tabbed rows all come from the same two columns, and any other line is repo
     expect (pairs_in(text), reported_in(text)) == (pairs, reported)
   }
 }
+
+// Numbers of every size, in thousandths. Most are whole, since those are the easiest to misread.
+fn draw_thousandths(edit rng: random.Rng) -> List<Int> {
+  List.filled_by(1 + rng.below(3), _ => {
+    whole = rng.below(Int(10).pow(1 + rng.below(8)))
+    (1000 * whole + if rng.below(4) == 0 { rng.below(1000) } else { 0 }) * (2 * rng.below(2) - 1)
+  })
+}
+
+fn written(thousandths: Int, grouper: Str, mark: Str) -> Text {
+  sign = if thousandths < 0 { "-" } else { "" }
+  whole = (thousandths.abs() / 1000).with_commas().replace(",", grouper)
+  fraction = thousandths.abs() % 1000
+  if fraction == 0 { "{sign}{whole}" } else { "{sign}{whole}{mark}{fraction.zero_pad(3)}" }
+}
+
+// Such a number is written with one to three digits, one mark, and three more digits.
+fn fits_both_marks(thousandths: Int) -> Bool {
+  digits = if thousandths % 1000 == 0 { thousandths / 1000 } else { thousandths }
+  1000 <= digits.abs() < 1_000_000
+}
+
+test "one number that fits only one mark settles how all the rest are read" (seed: u16) {
+  (grouper, mark) = each((",", "."), (".", ","))
+  between = each("\t", ";", " ")
+  var rng = random.new(seed)
+  ys = draw_thousandths(edit rng)
+  text = ys.map(y => "7{between}{written(y, grouper, mark)}").join("\n")
+  if ys.any(y => written(y, grouper, mark).to_int() is none and not fits_both_marks(y)) {
+    expect pairs_in(text) == ys.map(y => (7.0, F64(y) / 1000.0))
+  }
+}
