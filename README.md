@@ -16,8 +16,6 @@ earned. It has no server. It's written in Stet, whose pages are experimental.
   errors of 0 and isn't earned. Yet cubics on an exact line, with one x thousands of times further
   out than the rest span, can magnify rounding past it and earn a knot. An allowance that's worked
   out for each fit would be closer in both cases, and harder to explain.
-- **Should the dialog let you choose the notation?** It guesses. In `950`, `1.200`, `1.350`, the dots
-  are read as decimal points, even after a semicolon. The dialog's summary is the only warning.
 - **Should more than one study be kept?** Once its tabs are closed, only the latest pasted data and
   its knots remain, without the steps to undo or the dialog's text. No button erases that save.
 
@@ -25,6 +23,7 @@ earned. It has no server. It's written in Stet, whose pages are experimental.
 
 - **Paste** two columns anywhere on the page, drop a CSV file on it, or pick an example. If that
   replaces text in the dialog, **Bring back earlier text** returns it.
+- Check the dialog's summary, and pick the **Decimal mark** if it has guessed wrong.
 - **Click** the chart to add a knot, and **drag** it. Escape cancels a drag. The arrow keys and
   Delete work on a knot too, and Ctrl+Z undoes any change.
 - Make the pieces straight, quadratic or cubic, and each knot **sharp or smooth**.
@@ -81,6 +80,14 @@ and Escape fit an earlier line again, and would panic if it were now refused.
   blank have a tab between two values. Then an empty cell keeps its place, and a space separates
   nothing. Columns that are empty on every line are ignored, as is padding at a line's end. x and y
   are the first two columns left, and a line that isn't just those two numbers is reported.
+- **The decimal mark is a guess until you pick it.** The guess is the mark that reads more lines. A
+  tie goes to Comma where semicolons separate the values, and otherwise to Point. The other mark
+  only groups thousands, and a number that doesn't fit is reported. If the marks tie but give
+  different numbers, the dialog shows the first such value both ways until you pick, unless commas
+  separate the values. A pick never changes where the lines are split.
+- **A pick belongs to its text.** It lasts while you type, delete or paste in more lines, and across
+  a reload. A file, earlier text, the current data, or a paste that leaves none of the old text
+  starts from the guess again. So does a paste into an empty field.
 - **The limits** are 12 knots, 25,000 pasted lines or 3 MB, numbers up to 1e60, xs that are 0 or at
   least 1e-60 in size, and ys that are all the same or span at least 1e-60. Dates aren't read. Lines
   that can't be used are reported before you accept the data.

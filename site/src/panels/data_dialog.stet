@@ -5,6 +5,7 @@ import widgets/dialog
 import ../rules/model { Model }
 import ../state/session
 import ../state/setup { Setup }
+import ../text/notation { DecimalMark }
 import ../text/numbers { exact }
 import ../text/reading { Reading, is_too_long, most_bytes, most_lines, read_pairs }
 import ../text/refusals { explain }
@@ -20,6 +21,9 @@ var is_open = false
 live saved_draft = storage.slot<Text>("draft", "", area: :session)
 var draft = @saved_draft.value
 var keeps_knots = false
+
+// The decimal mark that was picked for the draft. Any text that replaces it starts with none.
+live pick = storage.slot<DecimalMark?>("draft-mark", none, area: :session)
 
 // The drafts that a paste or a file has replaced, with the latest last.
 var earlier_drafts: List<Text> = []
@@ -43,14 +47,21 @@ pub fn show_text(text: Str) {
   }
 
   if not @draft.is_blank() and @draft != text { @earlier_drafts.push(@draft) }
-  (@draft, @keeps_knots) = (text, false)
+  replace_draft(text)
+  @keeps_knots = false
+}
+
+fn replace_draft(text: Str) {
+  @draft = text
+  @pick.set(none)
 }
 
 // The drafts take turns, so this loses none either.
 fn bring_back() {
   earlier = @earlier_drafts.pop() else return
   if not @draft.is_blank() { @earlier_drafts.insert(0, @draft) }
-  (@draft, @complaint) = (earlier, "")
+  replace_draft(earlier)
+  @complaint = ""
 }
 
 pub fn hear_paste(paste: TextEvent) {
@@ -61,9 +72,22 @@ pub fn hear_paste(paste: TextEvent) {
 
   // The only field that takes several lines is the dialog's.
   fits_field = @is_open or paste.text.trim().lines().size == 1
-  if paste.in_text_field and fits_field and not is_too_long(paste.text) { return }
+  if paste.in_text_field and fits_field and not is_too_long(paste.text) {
+    if @is_open and covers_draft(paste) { @pick.set(none) }
+    return
+  }
+
   paste.prevent_default()
   show_text(paste.text)
+}
+
+// A paste into the field is only an edit if some of the draft is left.
+fn covers_draft(paste: TextEvent) -> Bool {
+  (start, end) = paste.selection else return false
+
+  // The selection counts the field's bytes, and a field writes every line break as one.
+  shown = @draft.replace("\r\n", "\n")
+  start <= shown.size - shown.trim_start().size and end >= shown.trim_end().size
 }
 
 pub action show_file(files: List<File>) {
@@ -99,7 +123,7 @@ pub view DataDialog() {
 }
 
 view DataForm() {
-  live reading = read_pairs(@draft)
+  live reading = read_pairs(@draft, @pick.value)
   live dataset = Frozen.of(@reading.dataset)
   live setup = if @keeps_knots {
     Setup { dataset: @dataset, model: session.study.model, shuffle: session.shuffle }
@@ -112,7 +136,8 @@ view DataForm() {
 
   fn accept() {
     session.open(@setup)
-    (@draft, @keeps_knots, @is_open) = ("", false, false)
+    replace_draft("")
+    (@keeps_knots, @is_open) = (false, false)
     @earlier_drafts.clear()
   }
 
@@ -152,6 +177,7 @@ view DataForm() {
         <input type="checkbox" checked={edit @keeps_knots}/>"Keep the knots"
       </label>
     </div>
+    <MarkPicker shown={@reading.mark}/>
     <div class="findings" role="status">
       if not @complaint.is_empty() { <p class="danger">{@complaint}</p> }
       <Findings reading={@reading}/>
@@ -169,6 +195,20 @@ view DataForm() {
   </form>
 }
 
+// These are buttons, so that the mark that's only a guess can be picked too.
+view MarkPicker(shown: DecimalMark) {
+  <div class="row">
+    <span class="muted">"Decimal mark"</span>
+    <div class="segmented" role="group" aria-label="Decimal mark">
+      for mark in DecimalMark.all {
+        <button type="button" class="small" aria-pressed={mark == shown} on.click={@pick.set(mark)}>
+          {mark.label}
+        </button>
+      }
+    </div>
+  </div>
+}
+
 fn range_of(values: [F64]) -> Text {
   "{exact(values.min() else 0.0)} to {exact(values.max() else 0.0)}"
 }
@@ -183,7 +223,16 @@ view Findings(reading: Reading) {
       "{dataset.y_name} from {range_of(dataset.points.map(point => point.y))}."
     </p>
   }
-  if reading.comma is some(comma) { <p>"Commas inside numbers are read as {comma.meaning}."</p> }
+  if reading.has_commas_in_numbers {
+    meaning = if reading.mark == :comma { "decimal marks" } else { "thousands separators" }
+    <p>"Commas inside numbers are read as {meaning}."</p>
+  }
+  if reading.doubt is some(doubt) {
+    <p class="warning">
+      "“{doubt.written}” could be {doubt.with_comma} or {doubt.with_point}. "
+      "Pick Comma for the first, or Point for the second."
+    </p>
+  }
   for line in skipped[..min(skipped.size, most_lines_listed)] {
     <p class="warning">"Line {line.line} will be left out: {line.reason}."</p>
   }

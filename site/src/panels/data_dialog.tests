@@ -44,6 +44,7 @@ test "the dialog says what it read, and what it will leave out" {
   expect tab.texts(css(".findings p")) == [
     "3 rows: Year from 2002 to 2004, Sales from 900 to 15,000.",
     "Commas inside numbers are read as thousands separators.",
+    "“1,200” could be 1.2 or 1200. Pick Comma for the first, or Point for the second.",
     "Line 3 will be left out: “n/a” isn't a number.",
   ]
   tab.click("Use this data")
@@ -160,7 +161,7 @@ test "data that's right at the limit can be edited" {
 test "the keys alone can get from the field to the button" {
   tab = open_tab("/")
   tab.paste(css("h1"), "1,2\n3,4\n5,9")
-  for _ in 0..4 { tab.press("tab") }
+  for _ in 0..6 { tab.press("tab") }
   expect tab.is_focused("Use this data")
 }
 
@@ -322,7 +323,7 @@ test "a pick holds until its text is replaced, and what the dialog shows is what
     ("Comma", ["1100", "1200", "1300", "1400"])
   }
 
-  said = says(tab)
+  said = says(tab).filter(line => line != too_long)
   expect said[..2] == [mark, "4 rows: x from 1 to 4, y from {ys[0]} to {ys[3]}."]
   expect tab.has_text(css(".findings"), "“1.100” could be") == step.replaces_text
   tab.reload()

@@ -1,8 +1,8 @@
 // Turns pasted text into points, and accounts for every line that it can't use.
 import csv
 import ../rules/curve { Point }
-import ./notation { Comma }
-import ./sheet { split, value_count }
+import ./notation { DecimalMark }
+import ./sheet { Sheet, split, value_count }
 
 // Scoring takes fourth powers of the errors, which would overflow not far beyond this.
 const largest_number = 1e60
@@ -17,11 +17,16 @@ pub const most_bytes = 3_000_000
 pub data Dataset { x_name: Text = "x", y_name: Text = "y", points: List<Point> = [] }
 pub data Skipped { key line: Size, reason: Text }
 
+// A value that each decimal mark reads as a different number.
+pub data Doubt { written: Text, with_comma: F64, with_point: F64 }
+
 pub data Reading {
+  mark: DecimalMark,
   dataset: Dataset = Dataset {},
   skipped: List<Skipped> = [],
-  // How the commas inside numbers were read, if there were any.
-  comma: Comma? = none,
+  has_commas_in_numbers: Bool = false,
+  // This is set when the mark is only a guess, and the other would have done as well.
+  doubt: Doubt? = none,
 }
 
 type Unreadable { reason: Text }
@@ -34,13 +39,46 @@ pub fn is_too_long(text: Str) -> Bool {
   text.size > most_bytes or tidy(text).lines().size > most_lines
 }
 
-pub fn read_pairs(text: Str) -> Reading {
+// With no pick, this takes the mark that reads more lines.
+pub fn read_pairs(text: Str, pick: DecimalMark? = none) -> Reading {
   claim is_too_long(text) or result.dataset.points.size + result.skipped.size <= most_lines
 
   tidied = tidy(text)
   pasted = split(tidied.lines())
-  comma = pasted.guess_comma()
-  var found = Reading {}, is_first = true
+  if pick is some(mark) { return read_sheet(pasted, mark) }
+
+  by_point = read_sheet(pasted, :point)
+  by_comma = read_sheet(pasted, :comma)
+  if by_point.dataset.points.size > by_comma.dataset.points.size { return by_point }
+  if by_comma.dataset.points.size > by_point.dataset.points.size { return by_comma }
+
+  // Spreadsheets use semicolons in the countries that write a decimal comma.
+  var guessed = if pasted.separator == :semicolon { by_comma } else { by_point }
+  if pasted.separator != :comma { guessed.doubt = first_doubt(pasted) }
+  guessed
+}
+
+fn first_doubt(pasted: Sheet) -> Doubt? {
+  for cells in pasted.lines {
+    for cell in cells {
+      with_comma = DecimalMark.comma.number(cell) else continue
+      with_point = DecimalMark.point.number(cell) else continue
+      if with_comma != with_point and DecimalMark.all.any(mark => is_row(cells, mark)) {
+        return Doubt { written: cell, with_comma, with_point }
+      }
+    }
+  }
+
+  none
+}
+
+fn is_row(cells: [Text], mark: DecimalMark) -> Bool {
+  _ = read_point(cells, mark) catch _ { return false }
+  true
+}
+
+fn read_sheet(pasted: Sheet, mark: DecimalMark) -> Reading {
+  var found = Reading { mark }, is_first = true
   for index, cells in pasted.lines {
     invariant found.dataset.points.size + found.skipped.size <= index
 
@@ -50,13 +88,13 @@ pub fn read_pairs(text: Str) -> Reading {
       continue
     }
 
-    point = read_point(cells, comma) catch problem {
+    point = read_point(cells, mark) catch problem {
       found.skipped.push(Skipped { line: index + 1, reason: problem.reason })
       continue
     }
 
     found.dataset.points.push(point)
-    if cells.any(cell => cell.has(',')) { found.comma = comma }
+    if cells.any(cell => cell.has(',')) { found.has_commas_in_numbers = true }
   }
 
   found
@@ -71,7 +109,7 @@ fn starts_like_number(cell: Str) -> Bool {
   cell[0].is_digit() or ["-", "−", "+", "."].any(sign => cell.starts_with(sign))
 }
 
-fn read_point(cells: [Text], comma: Comma) -> Point {
+fn read_point(cells: [Text], mark: DecimalMark) -> Point {
   [x, y] = cells else {
     count = value_count(cells)
     if count == 2 {
@@ -81,15 +119,19 @@ fn read_point(cells: [Text], comma: Comma) -> Point {
     fail Unreadable { reason: "it has {count.with_noun("value", "values")}, not two" }
   }
 
-  point = Point { x: read_number(x, comma), y: read_number(y, comma) }
+  point = Point { x: read_number(x, mark), y: read_number(y, mark) }
   if 0.0 < point.x.abs() < smallest_x { fail Unreadable { reason: "its x is too close to zero" } }
   point
 }
 
-fn read_number(cell: Str, comma: Comma) -> F64 {
+fn read_number(cell: Str, mark: DecimalMark) -> F64 {
   if cell.is_empty() { fail Unreadable { reason: "a value is missing" } }
-  number = comma.number(cell)
-    else fail Unreadable { reason: "“{cell.first_bytes(24)}” isn't a number" }
+  number = mark.number(cell) else {
+    fits_other = DecimalMark.all.any(other => other.number(cell) is not none)
+    how = if fits_other { " with a decimal {mark.name}" } else { "" }
+    fail Unreadable { reason: "“{cell.first_bytes(24)}” isn't a number{how}" }
+  }
+
   if number.abs() > largest_number { fail Unreadable { reason: "a number is too large" } }
   number
 }

@@ -9,7 +9,10 @@ test "any pairs read back, however they're separated" (pairs: List<(i32, i32)>) 
   ending = each("\n", "\r\n", "\r")
   numbers = pairs.map(((x, y)) => (F64(x) / 1000.0, F64(y) / 8.0))
   text = numbers.map(((x, y)) => "{x}{between}{y}").join(ending)
-  expect pairs_in(text) == numbers
+  expect read_pairs(text, :point).dataset.points.map(point => (point.x, point.y)) == numbers
+
+  // Between semicolons, 1.001 is guessed to be a thousand and one, with a warning.
+  if between != ";" or read_pairs(text).doubt is none { expect pairs_in(text) == numbers }
 }
 
 test "commas inside numbers" {
@@ -19,8 +22,8 @@ test "commas inside numbers" {
   expect pairs_in("1;1,200\n2;1.300,5") == [(1.0, 1.2), (2.0, 1300.5)]
   expect pairs_in("1,\"1,200\"") == [(1.0, 1200.0)]
   expect pairs_in("1,200") == [(1.0, 200.0)]
-  expect read_pairs("1\t1,200").comma == :thousands
-  expect read_pairs("1,200").comma is none
+  expect read_pairs("1\t1,200").mark == :point and read_pairs("1\t1,200").has_commas_in_numbers
+  expect not read_pairs("1,200").has_commas_in_numbers
 }
 
 test "a plus sign or an exponent doesn't change what a comma means" {
@@ -194,13 +197,38 @@ fn fits_both_marks(thousandths: Int) -> Bool {
   1000 <= digits.abs() < 1_000_000
 }
 
-test "one number that fits only one mark settles how all the rest are read" (seed: u16) {
-  (grouper, mark) = each((",", "."), (".", ","))
+test "numbers are read as they were meant, or else the first that may not be is doubted" (
+  seed: u16,
+) {
+  (grouper, mark, meant) = each((",", ".", DecimalMark.point), (".", ",", DecimalMark.comma))
   between = each("\t", ";", " ")
   var rng = random.new(seed)
   ys = draw_thousandths(edit rng)
   text = ys.map(y => "7{between}{written(y, grouper, mark)}").join("\n")
+  picked = read_pairs(text, meant)
+  expect picked.dataset.points == ys.map(y => Point { x: 7.0, y: F64(y) / 1000.0 })
+  expect picked.doubt is none
+
+  guessed = read_pairs(text)
   if ys.any(y => written(y, grouper, mark).to_int() is none and not fits_both_marks(y)) {
-    expect pairs_in(text) == ys.map(y => (7.0, F64(y) / 1000.0))
+    expect guessed == picked
+  } else {
+    expect (guessed.mark == :comma) == (between == ";")
+    expect guessed.dataset == read_pairs(text, guessed.mark).dataset
+    expect guessed.doubt?.written
+      == ys.first_where(fits_both_marks).map(y => written(y, grouper, mark))
   }
+}
+
+test "an x can be in doubt too" {
+  expect read_pairs("1\t5\n2,500\t1,250").doubt
+    == Doubt { written: "2,500", with_comma: 2.5, with_point: 2500.0 }
+}
+
+test "nothing is in doubt between commas, or on a line that neither mark reads" {
+  expect read_pairs(each("1,1.200\n2,1.350", "1,\"1,200\"", "1;5\nTotal;1.200")).doubt is none
+}
+
+test "a pick never changes where the lines are split" {
+  expect read_pairs("1 2,5\n2 3,5\n4,5", :point).dataset.points == []
 }

@@ -1,6 +1,6 @@
 // Splits lines into cells.
 import csv
-import ./notation { Comma }
+import ./notation { DecimalMark }
 
 // If several separators split a text equally well, the earliest wins.
 pub type Separator = tab | semicolon | comma | spaces
@@ -16,7 +16,7 @@ pub fn split(lines: [Str]) -> Sheet {
 
   sheets = [at_tabs, split_at(:semicolon, lines), split_at(:comma, lines), split_at(:spaces, lines)]
   sheets.min_by(sheet => {
-    pairs = max(sheet.pair_count(:thousands), sheet.pair_count(:decimal))
+    pairs = max(sheet.pair_count(:point), sheet.pair_count(:comma))
     (-pairs, -sheet.lines.count(cells => cells.size > 1))
   }) else panic("there are no separators")
 }
@@ -74,13 +74,6 @@ fn Sheet.without_empty_columns(self) -> Sheet {
   Sheet { separator: @separator, lines }
 }
 
-fn Sheet.pair_count(self, comma: Comma) -> Int {
-  @lines.count(cells => cells.size == 2 and cells.all(cell => comma.number(cell) is not none))
-}
-
-// Every line has a say, since the first fraction may come at the very end. Spreadsheets use
-// semicolons in the countries that write a decimal comma.
-pub fn Sheet.guess_comma(self) -> Comma {
-  lead = @pair_count(:decimal) - @pair_count(:thousands)
-  if lead > 0 or (lead == 0 and @separator == :semicolon) { :decimal } else { :thousands }
+fn Sheet.pair_count(self, mark: DecimalMark) -> Int {
+  @lines.count(cells => cells.size == 2 and cells.all(cell => mark.number(cell) is not none))
 }
