@@ -133,6 +133,12 @@ test "text is tabbed only if more than half of the lines that aren't blank are" 
   expect reported_in("1\t2\n2 3\n\n \t\n\n3\t4") == [2]
 }
 
+test "a tab or a space after a comma or a semicolon is only padding" {
+  between = each(",\t", ";\t", ", ")
+  text = "1{between}1.125\n2{between}2.375" + each("", "\n3 4")
+  expect pairs_in(text) == [(1.0, 1.125), (2.0, 2.375)]
+}
+
 test "a gap isn't counted as a value" {
   expect read_pairs("1\t\t2\n1\t2\t\t3\n\t\t1").skipped.map(skipped => skipped.reason) == [
     "its values aren't in the first two columns",
