@@ -79,7 +79,8 @@ and Escape fit an earlier line again, and would panic if it were now refused.
 - **Tabbed text keeps its columns.** Text is tabbed when more than half of the lines that aren't
   blank have a tab between two values. Then an empty cell keeps its place, and a space separates
   nothing. Columns that are empty on every line are ignored, as is padding at a line's end. x and y
-  are the first two columns left, and a line that isn't just those two numbers is reported.
+  are the first two columns left, and a line that isn't just those two numbers is reported. A tab
+  that follows a comma or a semicolon is only padding.
 - **The decimal mark is a guess until you pick it.** The guess is the mark that reads more lines. A
   tie goes to Comma where semicolons separate the values, and otherwise to Point. The other mark
   only groups thousands, and a number that doesn't fit is reported. If the marks tie but give

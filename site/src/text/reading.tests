@@ -134,9 +134,10 @@ test "text is tabbed only if more than half of the lines that aren't blank are" 
 }
 
 test "a tab or a space after a comma or a semicolon is only padding" {
-  between = each(",\t", ";\t", ", ")
+  between = each(",\t", ", ")
   text = "1{between}1.125\n2{between}2.375" + each("", "\n3 4")
   expect pairs_in(text) == [(1.0, 1.125), (2.0, 2.375)]
+  expect pairs_in("1;\t1,125\n2;\t2,375") == [(1.0, 1.125), (2.0, 2.375)]
 }
 
 test "a gap isn't counted as a value" {

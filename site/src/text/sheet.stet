@@ -49,9 +49,13 @@ fn Separator.cells(self, line: Str) -> List<Text> {
 
 pub fn value_count(cells: [Text]) -> Int { cells.count(cell => not cell.is_empty()) }
 
+// In "1, 2.5" it's the comma that separates, and the space or tab after it is only padding.
+fn is_split_at_padding(cells: [Text]) -> Bool { cells[0].ends_with(",") or cells[0].ends_with(";") }
+
 // Whether more than half of the lines that aren't blank have a separator between two values.
 fn Sheet.splits_most_lines(self) -> Bool {
-  2 * @lines.count(cells => value_count(cells) > 1) > @lines.count(cells => value_count(cells) > 0)
+  split_count = @lines.count(cells => value_count(cells) > 1 and not is_split_at_padding(cells))
+  2 * split_count > @lines.count(cells => value_count(cells) > 0)
 }
 
 fn Sheet.without_empty_columns(self) -> Sheet {
@@ -75,5 +79,7 @@ fn Sheet.without_empty_columns(self) -> Sheet {
 }
 
 fn Sheet.pair_count(self, mark: DecimalMark) -> Int {
-  @lines.count(cells => cells.size == 2 and cells.all(cell => mark.number(cell) is not none))
+  @lines.count(cells => {
+    cells.size == 2 and not is_split_at_padding(cells) and cells.all(cell => mark.number(cell) is not none)
+  })
 }
