@@ -47,6 +47,11 @@ pub fn noisy_valley() -> List<Point> {
     .map(point => Point { ..point, y: point.y + (point.x * point.x * 7.0).floor_mod(11.0) - 4.0 })
 }
 
+// The xs run from 0 to 39, and then there's one at 100,000.
+pub fn with_far_off_x(trend: fn(F64) -> F64) -> List<Point> {
+  (List.filled_by(40, x => F64(x)) + [1e5]).map(x => Point { x, y: trend(x) })
+}
+
 pub fn open_with(points: [Point]) -> BrowserTab {
   tab = open_tab("/")
   tab.paste(css("h1"), points.map(point => "{point.x}\t{point.y}").join("\n"))

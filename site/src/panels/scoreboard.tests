@@ -1,7 +1,7 @@
-import test_tabs { css, open_tab }
+import test_tabs { BrowserTab, becomes_true, css, open_tab }
 import ../helpers {
   add_knot, corner_at, fitting_errors, hold, knot_x, noisy_valley, open_with, shows_fit, typical,
-  valley, withheld_errors,
+  valley, with_far_off_x, withheld_errors,
 }
 import ../rules/model { Knot, Model }
 import ../rules/split { deal }
@@ -104,4 +104,33 @@ test "a typed position that isn't a finite number leaves the knot where it was" 
   tab.type("Position of A", each("", "NaN", "-Infinity", "1e999"))
   tab.press("enter")
   expect tab.texts(css(".knot .place")) == ["39", "82"]
+}
+
+fn add_offered_knot(tab: BrowserTab) {
+  expect becomes_true(1s, () => tab.is_enabled(css(".lowest")))
+  tab.click(css(".lowest"))
+}
+
+fn move_knot(tab: BrowserTab, x: Int) {
+  tab.type("Position of A", "{x}")
+  tab.press("enter")
+}
+
+test "cubics on an exact line earn no knot, even with one far-off x" {
+  tab = open_with(with_far_off_x(x => 2.0 * x + 1.0))
+  tab.click("Cubic")
+  add_offered_knot(tab)
+  for x in [8, 10, 15, 30] {
+    move_knot(tab, x)
+    expect tab.texts(css(".verdict, .reason"))
+      == ["Not earned", "It doesn't change the withheld error."]
+  }
+}
+
+test "a real bend is still useful beside that far-off x" {
+  tab = open_with(with_far_off_x(x => max(2.0 * x + 1.0, 5.0 * x - 59.0)))
+  add_offered_knot(tab)
+  move_knot(tab, 20)
+  expect tab.texts(css(".verdict, .comparison > div"))[..3]
+    == ["Useful", "Without it 24,250", "With it 0"]
 }
