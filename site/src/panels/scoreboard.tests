@@ -1,7 +1,7 @@
-import test_tabs { BrowserTab, becomes_true, css, open_tab }
+import test_tabs { BrowserTab, becomes_true, css, open_tab, wait }
 import ../helpers {
-  add_knot, corner_at, fitting_errors, hold, knot_x, noisy_valley, open_with, shows_fit, typical,
-  valley, with_far_off_x, withheld_errors,
+  add_knot, corner_at, drawn, fitting_errors, hold, knot_x, noisy_valley, open_with, shows_fit,
+  typical, valley, with_far_off_x, withheld_errors,
 }
 import ../rules/model { Knot, Model }
 import ../rules/split { deal }
@@ -125,6 +125,26 @@ test "cubics on an exact line earn no knot, even with one far-off x" {
     expect tab.texts(css(".verdict, .reason"))
       == ["Not earned", "It doesn't change the withheld error."]
   }
+}
+
+test "nothing on the page takes an exact line's magnified rounding for an error" {
+  points = with_far_off_x(x => 2.0 * x + 1.0)
+  tab = open_with(points)
+  tab.click("Cubic")
+  expect tab.texts(css(".total")) == ["0", "0"]
+  add_offered_knot(tab)
+  move_knot(tab, 10)
+  for button in ["Withheld", "Fold {deal(points, 1)[40].fold + 1}", "Download CSV"] {
+    tab.click(button)
+  }
+
+  wait(1s)
+  expect tab.texts(css(".total")) == ["0", "0"]
+  expect tab.texts(css(".comparison > div")) == ["Without it 0", "With it 0", "Folds helped 0 of 5"]
+  expect tab.texts(css(".lowest, .level")) == ["No better place found", "0 without it"]
+  expect tab.texts(css(".fold-note"))[0].ends_with(" by 0.")
+  expect drawn(tab, "#errors", ".dots").all(point => point.y.is_near(0.0, 1e-9))
+  expect tab.downloads()[0].text().lines()[41].ends_with(",0")
 }
 
 test "a real bend is still useful beside that far-off x" {

@@ -66,6 +66,50 @@ test "on exact data, only a true corner helps, wherever the xs start and however
   expect study.scores.map(score => score.verdict != :useless) == [true, false]
 }
 
+// The xs run from 0 to 39, and up to three more lie on either side, as far off as ten to the
+// `most`.
+fn xs_with_strays(edit rng: random.Rng, most: Int) -> List<F64> {
+  var xs = List.filled_by(40, x => F64(x))
+  for _ in 0..=rng.below(3) {
+    xs.push(F64.from_decimal(2 * rng.below(2) - 1, 2 + rng.below(most - 1)))
+  }
+
+  rng.shuffle(edit xs)
+  xs
+}
+
+test "a knot that exact data doesn't need changes nothing, however far off some xs are" (
+  seed: u16,
+  shape: Shape,
+  joint: Joint,
+  has_corner: Bool,
+) {
+  var rng = random.new(seed)
+  (slope, power) = (rng.normal(), 1 + rng.below(shape.degree))
+  points = xs_with_strays(edit rng, 9).map(x => Point {
+    x,
+    y: slope * x.powi(power) + if has_corner { (x - 28.0).abs() } else { 1.0 },
+  })
+
+  var knots: List<Knot> = [Knot { id: 0, x: F64(8 + rng.below(12)), joint }]
+  if has_corner { knots.push(Knot { id: 1, x: 28.0 }) }
+  study = Study(deal(points, seed), Model { shape, knots })
+  needless = study.scores[0]
+  expect needless.verdict == :useless and not needless.raises_error
+  expect not needless.helps_fold.has(true)
+}
+
+test "slight noise isn't taken for rounding, even with far-off xs" (seed: u16, shape: Shape) {
+  var rng = random.new(seed)
+  points = xs_with_strays(edit rng, 5).map(x => Point { x, y: 2.0 * x + 0.01 * rng.normal() })
+  study = Study(deal(points, seed), Model { ..corners_at([15.0]), shape })
+  card = study.scores[0]
+  gain = card.error_without - card.error_with
+  if gain.abs() > 0.001 {
+    expect (card.verdict != :useless, card.raises_error) == (gain > 0.0, gain < 0.0)
+  }
+}
+
 test "whole xs are exact however large, so a slight bend in them still counts" {
   points = List.filled_by(45, i => Point { x: 1.7e15 + F64(i), y: F64(1000 * i + (i - 15).abs()) })
   expect Study(deal(points, 1), corners_at([points[15].x])).scores[0].verdict == :useful
