@@ -80,6 +80,8 @@ fn Sheet.without_empty_columns(self) -> Sheet {
 
 fn Sheet.pair_count(self, mark: DecimalMark) -> Int {
   @lines.count(cells => {
-    cells.size == 2 and not is_split_at_padding(cells) and cells.all(cell => mark.number(cell) is not none)
+    cells.size == 2
+      and not is_split_at_padding(cells)
+      and cells.all(cell => mark.number(cell) is not none)
   })
 }
