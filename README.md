@@ -11,11 +11,6 @@ earned. It has no server. It's written in Stet, whose pages are experimental.
 
 ## Questions for the owner
 
-- **How much should count as rounding?** Today it's about a billionth of the ys' range, and more if
-  the xs or ys have more digits than a float holds. So a real bend of 14 in ys that span 1e11 shows
-  errors of 0 and isn't earned. Yet cubics on an exact line, with one x thousands of times further
-  out than the rest span, can magnify rounding past it and earn a knot. An allowance that's worked
-  out for each fit would be closer in both cases, and harder to explain.
 - **Should more than one study be kept?** Once its tabs are closed, only the latest pasted data and
   its knots remain, without the steps to undo or the dialog's text. No button erases that save.
 
@@ -69,6 +64,14 @@ and Escape fit an earlier line again, and would panic if it were now refused.
 - **There are three verdicts.** A knot is *useful* if its gain in squared error, row by row, is over
   one standard error. A smaller gain is *too close to call*, and no gain is *not earned*. A gain
   that's only floating-point rounding counts as none.
+- **Rounding** is about a billionth of the ys' range, and more if the xs or ys have more digits than
+  a float holds. A smaller bend counts as rounding, such as one of 14 in ys that span 1e11.
+- **A knot isn't earned if the rows lie on the line without it.** They do if one of that line's five
+  fits passes within rounding of every row, withheld or not. The card then says that the knot doesn't
+  change the withheld error, and such a line's withheld errors are shown as 0. The rule has a limit
+  on each side. Noise under the allowance is taken for rounding, even where a far-off x would magnify
+  it. And if all five folds have a row so isolated that its fit misses it, rounding can still earn
+  a knot.
 - **The scores are a little hopeful,** since you choose where the knots go while looking at them.
   They also take the rows' noise to be independent. The page says both.
 - **The pieces always meet.** A smooth knot matches their slopes, and for cubics their curvature.

@@ -14,7 +14,7 @@ table Errors | label: Str {
 
 pub view ErrorPlot(x: Scale, width: F64) {
   var kind = Errors.fitting
-  live errors = if @kind == :fitting { session.residuals } else { session.study.round.errors }
+  live errors = if @kind == :fitting { session.residuals } else { session.shown_round.errors }
 
   // Rounding would fill the plot if it were all that's left, so it's drawn as zero.
   live points = List.filled_by(@errors.size, i => Point {

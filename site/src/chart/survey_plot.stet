@@ -62,7 +62,7 @@ view Valleys(found: Survey, lowest: Point, x: Scale) {
       class="here"
       r="5"
       cx={x.pixel(knot.x)}
-      cy={plane.y.pixel(min(session.study.round.error(), top))}
+      cy={plane.y.pixel(min(session.shown_round.error(), top))}
     />
   }
 }
@@ -93,7 +93,7 @@ view ProbePicker() {
 fn proposal() -> Knot? {
   found = try survey.found
   lowest = try found.lowest()
-  is_better = is_lower(lowest.y, session.study.round.error(), session.noise)
+  is_better = is_lower(lowest.y, session.shown_round.error(), session.noise)
   if is_better or session.selected_knot is none { found.probe.at(lowest.x) } else { none }
 }
 

@@ -26,7 +26,7 @@ pub view FoldNote() {
   fold = spotlight.fold else return
   rows = session.study.rows
   withheld = rows.count(row => row.fold == fold)
-  error = session.error_text(fold_error(rows, session.study.round, fold))
+  error = session.error_text(fold_error(rows, session.shown_round, fold))
 
   <p class="fold-note">
     "The purple line is fitted to {rows.size - withheld} rows. It misses the "

@@ -87,11 +87,17 @@ pub view KnotCard(score: Score) {
 }
 
 view Comparison(score: Score) {
-  longest = max(score.error_with, score.error_without)
+  (with_it, without_it) = if score.is_needless {
+    (0.0, 0.0)
+  } else {
+    (session.shown_round.error(), score.error_without)
+  }
+
+  longest = max(with_it, without_it)
 
   <dl class="comparison">
-    <ErrorBar label="Without it" error={score.error_without} longest={longest}/>
-    <ErrorBar label="With it" error={score.error_with} longest={longest}/>
+    <ErrorBar label="Without it" error={without_it} longest={longest}/>
+    <ErrorBar label="With it" error={with_it} longest={longest}/>
     <div>
       <dt>"Folds helped"</dt>
       <dd class="pips">

@@ -20,7 +20,7 @@ data Entry {
 Entry is fields.Fields
 Entry is csv.Csv
 
-fn entries(study: Study) -> List<Entry> {
+fn entries(study: Study, withheld_errors: [F64]) -> List<Entry> {
   List.filled_by(study.rows.size, i => {
     point = study.rows[i].point
     fitted = study.curve.at(point.x)
@@ -31,7 +31,7 @@ fn entries(study: Study) -> List<Entry> {
       fitted,
       fitting_error: point.y - fitted,
       fold: study.rows[i].fold + 1,
-      withheld_error: study.round.errors[i],
+      withheld_error: withheld_errors[i],
     }
   })
 }
@@ -39,7 +39,7 @@ fn entries(study: Study) -> List<Entry> {
 fn download() {
   var writer = csv.Writer.for_programs(',')
   writer.write_header<Entry>()
-  for entry in entries(session.study) { writer.write_record(entry) }
+  for entry in entries(session.study, session.shown_round.errors) { writer.write_record(entry) }
   Files.download(File([writer.take_text()], "trend.csv"))
 }
 
@@ -72,11 +72,15 @@ view RowsTable() {
     data_table.column("fold", "Fold", width: 80),
     data_table.column("withheld_error", "Withheld error"),
   ]
-  live table =
-    data_table.table(entries(session.study), entry => "{entry.row}", @columns, is_paged: false)
+  live table = data_table.table(
+    entries(session.study, session.shown_round.errors),
+    entry => "{entry.row}",
+    @columns,
+    is_paged: false,
+  )
 
   // Digits far below the line's own error would mean nothing.
-  live power = magnitude(max(session.study.round.error(), session.noise * 1000.0)) - 2
+  live power = magnitude(max(session.shown_round.error(), session.noise * 1000.0)) - 2
 
   <data_table.Table table={@table} label="Rows" cards={false} class="rows">
     view cell(entry, field) {

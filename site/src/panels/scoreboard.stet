@@ -10,7 +10,7 @@ pub view Scoreboard() {
     <dl class="totals">
       <div>
         <dt>"Withheld error"</dt>
-        <dd class="total">{session.error_text(session.study.round.error())}</dd>
+        <dd class="total">{session.error_text(session.shown_round.error())}</dd>
         <dd>"on rows left out of the fit"</dd>
       </div>
       <div>

@@ -16,6 +16,8 @@ pub data Score {
   knot: Knot,
   error_with: F64,
   error_without: F64,
+  // The rows lie on the line without this knot, so both of those errors are only rounding.
+  is_needless: Bool,
   verdict: Verdict,
   raises_error: Bool,
   // For each fold, whether the knot lowered the error on that fold's rows.
@@ -26,13 +28,24 @@ pub data Score {
 pub spec fn reports(score: Score, rows: [Row], with_knot: Round, without: Round) -> Bool {
   identical(score.error_with, with_knot.error())
     and identical(score.error_without, without.error())
-    and agrees_with_figures(score, rounding_noise(rows))
+    and score.is_needless == lie_on_line(rows, without)
+    and (if score.is_needless {
+      changes_nothing(score)
+    } else {
+      agrees_with_figures(score, rounding_noise(rows))
+    })
     and score.helps_fold.size == fold_count
     and every fold, helps in score.helps_fold {
       if helps {
         fold_error(rows, with_knot, fold) < fold_error(rows, without, fold)
       }
     }
+}
+
+pub spec fn changes_nothing(score: Score) -> Bool {
+  score.verdict == :useless
+    and not score.raises_error
+    and every helps in score.helps_fold { not helps }
 }
 
 // A card says that its knot lowers the error, raises it, or doesn't change it.
@@ -59,7 +72,8 @@ pub fn judge(knot: Knot, rows: [Row], with_knot: Round, without: Round) -> Score
   claim reports(result, rows, with_knot, without)
   claim if result.verdict != :useless { with_knot.error() < without.error() }
 
-  noise = rounding_noise(rows)
+  is_needless = lie_on_line(rows, without)
+  noise = if is_needless { F64.infinity() } else { rounding_noise(rows) }
   (error_with, error_without) = (with_knot.error(), without.error())
   verdict =
     verdict_for(is_lower(error_with, error_without, noise), beats_chance(with_knot, without))
@@ -68,7 +82,7 @@ pub fn judge(knot: Knot, rows: [Row], with_knot: Round, without: Round) -> Score
     is_lower(fold_error(rows, with_knot, fold), fold_error(rows, without, fold), noise)
   })
 
-  Score { knot, error_with, error_without, verdict, raises_error, helps_fold }
+  Score { knot, error_with, error_without, is_needless, verdict, raises_error, helps_fold }
 }
 
 table verdict_for(lowers_error: Bool, is_beyond_chance: Bool) -> Verdict {
@@ -86,6 +100,19 @@ pub fn is_lower(error: F64, other: F64, noise: F64) -> Bool {
 pub fn rounding_noise(rows: [Row]) -> F64 {
   (low, high) = ends(rows.map(row => row.point.y))
   (high - low) * (1e-9 + x_rounding(rows)) + max(low.abs(), high.abs()) * 1e-14
+}
+
+// A fit that has to reach a far-off x magnifies rounding without limit. But if any fold's line goes
+// through all the rows, every fold's would in exact arithmetic, and the round has no real error.
+pub fn lie_on_line(rows: [Row], round: Round) -> Bool {
+  noise = rounding_noise(rows)
+  round.curves.any(curve => rows.all(row => (row.point.y - curve.at(row.point.x)).abs() <= noise))
+}
+
+// The page shows such a round's errors as zero.
+pub fn as_shown(rows: [Row], take round: Round) -> Round {
+  if lie_on_line(rows, round) { round.errors.fill(0.0) }
+  round
 }
 
 // An x such as 1700000000.01 is rounded as it's read, which moves its point off the line. This is

@@ -2,7 +2,7 @@
 import extra/undo
 import ../rules/fit { Refusal }
 import ../rules/model { Knot, KnotId, Model }
-import ../rules/score { rounding_noise }
+import ../rules/score { as_shown, rounding_noise }
 import ../text/numbers { figure }
 import ./examples { Example }
 import ./saves
@@ -29,6 +29,7 @@ pub live selected_knot: Knot? = if @selected is some(id) { @study.model.knot(id)
 pub live can_undo = @history.can_undo()
 pub live can_redo = @history.can_redo()
 pub live residuals = @study.residuals()
+pub live shown_round = as_shown(@study.rows, copy @study.round)
 pub live noise = rounding_noise(@study.rows)
 
 fn first_workspace() -> Workspace {

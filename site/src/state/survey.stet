@@ -3,6 +3,7 @@
 import ../rules/curve { Point }
 import ../rules/model { Joint, Knot, KnotId, Model }
 import ../rules/round { cross_validate }
+import ../rules/score { as_shown }
 import ../text/numbers { round_values }
 import ./knots
 import ./session
@@ -38,7 +39,7 @@ fn choose_probe() -> Probe? {
 
 fn error_of(model: Model) -> F64? {
   round = cross_validate(session.study.rows, model) catch _ { return none }
-  round.error()
+  as_shown(session.study.rows, round).error()
 }
 
 fn runs_along(trial: Probe, take places: List<F64>) -> List<List<Point>> {
