@@ -57,7 +57,9 @@ and Escape fit an earlier line again, and would panic if it were now refused.
 - test/spreadsheet_paste.mjs pastes text with a picture, as a spreadsheet copies it, into the built
   site in Chromium. No other browser is tried.
 - Reading pasted text, the limits, undo and saving have their own tests. All that's proved of them is
-  that text within the limit gives at most 25,000 rows.
+  that text within the limit gives at most 25,000 rows, and that each row is the only two cells of
+  some line, read with one mark, which is the picked one if there is one. Splitting lines into cells,
+  reading a number, the guess, the warning and that no good line is left out are only tested.
 
 ## What the brief left open
 

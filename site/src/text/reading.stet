@@ -39,9 +39,22 @@ pub fn is_too_long(text: Str) -> Bool {
   text.size > most_bytes or tidy(text).lines().size > most_lines
 }
 
+// Some line has just this x and this y, in that order, and both are written with this mark.
+pub spec fn is_in(pasted: Sheet, point: Point, mark: DecimalMark) -> Bool {
+  any cells in pasted.lines {
+    cells.size == 2
+      and identical(mark.number(cells[0]), some(point.x))
+      and identical(mark.number(cells[1]), some(point.y))
+  }
+}
+
 // With no pick, this takes the mark that reads more lines.
 pub fn read_pairs(text: Str, pick: DecimalMark? = none) -> Reading {
   claim is_too_long(text) or result.dataset.points.size + result.skipped.size <= most_lines
+  claim if pick is some(mark) { result.mark == mark and result.doubt is none }
+  claim every point in result.dataset.points {
+    is_in(split(tidy(text).lines()), point, result.mark)
+  }
 
   tidied = tidy(text)
   pasted = split(tidied.lines())
