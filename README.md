@@ -9,11 +9,6 @@ earned. It has no server. It's written in Stet, whose pages are experimental.
     stet prove             # proves the claims
     stet release           # writes the site to site/dist
 
-## Questions for the owner
-
-- **Should more than one study be kept?** Once its tabs are closed, only the latest pasted data and
-  its knots remain, without the steps to undo or the dialog's text. No button erases that save.
-
 ## Using it
 
 - **Paste** two columns anywhere on the page, drop a CSV file on it, or pick an example. If that
@@ -36,7 +31,7 @@ drag in a `Workspace` (site/src/state). Their claims are proved for calls that r
 |-|-|-|
 | Every row is withheld exactly once in a round. | Each row is in one of five folds and gets one error, from the line fitted to the other four. The withheld error is the root mean square of all those errors. The ys have no effect on the split. | The folds are even and spread along the line, and rows that share an x are dealt at random. |
 | The split stays fixed during a drag. | No change to a workspace alters a row or its fold, and a new workspace has no drag. A drag moves its knot and no other. The functions that grab, move, drop and put back a knot never make a new one. Only opening the page, new data, Reshuffle, Undo and Redo do. | The pointer's events call just those functions, and nothing swaps in a workspace that was made earlier. |
-| A knot is useful only if it lowers the withheld error. | "With it" is this study's withheld error, and "Without it" is the one on the same split with just that knot gone. "Useful" and "Too close to call" both mean that the first is strictly lower. "It raises" means that it's higher, and "doesn't change" that they differ by no more than rounding. A fold counts as helped only if its own error is lower. | Telling "Useful" from "Too close to call", how much counts as rounding, and that real bends and helped folds get their credit. |
+| A knot is useful only if it lowers the withheld error. | "With it" is this study's withheld error, and "Without it" is the one on the same split with just that knot gone. "Useful" and "Too close to call" both mean that the first is strictly lower. "It raises" means that it's higher, and "doesn't change" that they differ by no more than rounding, or that the rows were found to lie on the line without it. Such a knot is always "Not earned", doesn't change the error and helps no fold. A fold counts as helped only if its own error is lower. | Telling "Useful" from "Too close to call", how much counts as rounding, finding that the rows lie on a line, and that real bends and helped folds get their credit. |
 | Pieces with too few points are refused. | In a study, each piece has at least 2, 3 or 4 different xs, as it's straight, quadratic or cubic, whichever fold is withheld. A fit or a round that gives that refusal names a piece that's really short. A refused change leaves the workspace as it was. | A study whose pieces all have enough points is accepted. |
 | Each row is in exactly one piece. | A study's knots run strictly from left to right, and each row is in one piece. Its line, and each fold's, changes pieces at those knots, and predicts a row by the piece that it's in. | The pieces meet, are smooth where they should be, and have the least squared error. |
 
@@ -96,11 +91,14 @@ and Escape fit an earlier line again, and would panic if it were now refused.
   starts from the guess again. So does a paste into an empty field.
 - **The limits** are 12 knots, 25,000 pasted lines or 3 MB, numbers up to 1e60, xs that are 0 or at
   least 1e-60 in size, and ys that are all the same or span at least 1e-60. Dates aren't read. Lines
-  that can't be used are reported before you accept the data.
+  that can't be used are reported before you accept the data. At the limits, a step of a knot takes
+  about a second, which is acceptable.
 - **A reload keeps that tab's work,** and the text in its dialog. A new tab opens on the latest change
   in any tab, except that an example never replaces pasted data. After a reload on an example, Undo
   leads back to that data. A save that can't be read or fitted, or whose knots share a letter, is
   passed over, and with none left the page opens on the first example.
+- **One study is kept** once its tabs are closed: the latest pasted data and its knots. No button
+  erases it. Clearing the site's data in the browser does that.
 
 ## The code
 
