@@ -331,3 +331,19 @@ test "a pick holds until its text is replaced, and what the dialog shows is what
   expect says(tab) == said
   expect fitted_ys(tab).join(" ") == ys.join(" ")
 }
+
+test "a paste over a whole file drops the pick, whatever its line endings and letters" {
+  tab = open_tab("/")
+  tab.add_file("sales.csv", "text/csv", "\u{feff}Année;Ventes (€)\r\n1;950\r\n2;1.200".bytes)
+  tab.drop_files(css("h1"), ["sales.csv"])
+  tab.click("Point")
+  tab.press_in("Pairs of numbers", "ctrl+a")
+  tab.paste("Pairs of numbers", sales)
+  expect says(tab) == ["Comma", "5 rows: x from 1 to 5, y from 950 to 1350.", sales_warning]
+}
+
+test "picking the mark that was guessed ends the warning too" {
+  tab = dialog_with(sales)
+  tab.click("Comma")
+  expect says(tab) == ["Comma", "5 rows: x from 1 to 5, y from 950 to 1350."]
+}
