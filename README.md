@@ -20,6 +20,7 @@ earned. It has no server. It's written in Stet, whose pages are experimental.
 - Under the chart are the leftover errors, and a map of where the selected knot would help.
 - Each knot's card has its verdict. **Show fold** shows one of the fits behind it, and
   **Reshuffle** tries another split.
+- **Test against luck** says how often a hunt through noise does as well as that knot.
 - Copy the **formula** as math, for a spreadsheet, or in Python or R, or download the fitted rows.
 
 ## The rules, and what's proved
@@ -55,6 +56,24 @@ and Escape fit an earlier line again, and would panic if it were now refused.
   that text within the limit gives at most 25,000 rows, and that each row is the only two cells of
   some line, read with one mark, which is the picked one if there is one. Splitting lines into cells,
   reading a number, the guess, the warning and that no good line is left out are only tested.
+
+## Testing a knot against luck
+
+The test makes up 99 series that lack the knot's bend. Each is the line without the knot, plus noise
+that's made from that line's own leftover errors by coin flips, and is as streaky as they are. In
+each, it tries the knot at up to 40 of the rows' xs, and keeps the best gain. The **count** is how
+many of those match or beat the real knot's gain, where it now stands.
+
+- **At a count of 5 or more,** "Useful" becomes "Too close to call". Nothing else changes. The map's
+  level line is the withheld error that the knot must get under for a count of 4 or less.
+- **A result lasts** while its knot is moved, even by Undo, and while others are selected. It goes,
+  and a running test stops, when the data, the split, the shape, its joint or another knot changes,
+  or its knot is removed. It doesn't come back, and isn't saved.
+- **One test runs at a time,** and a stopped one has no count. Testing a knot again drops its result
+  until the new one is done. The coins depend only on the split's number.
+- **Gains within a billionth match,** so rounding doesn't break a tie. A made-up series that happens
+  to lie on the line without the knot gains nothing.
+- **There's no noise to test** if the rows lie on the line without the knot.
 
 ## What the brief left open
 
