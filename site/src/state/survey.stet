@@ -1,7 +1,8 @@
 // Tries one knot all along the line, to map where it would help. That's the selected knot, or else
 // a new one. The map doesn't depend on where that knot is now, so it holds still during a drag.
 import ../rules/curve { Point }
-import ../rules/model { Joint, Knot, KnotId, Model }
+import ../rules/model { Model }
+import ../rules/probe { Probe, probe_for }
 import ../rules/round { cross_validate }
 import ../rules/score { as_shown }
 import ../text/numbers { round_values }
@@ -10,10 +11,6 @@ import ./session
 
 // Scoring about this many rows between frames keeps the page responsive on large data.
 const rows_per_frame = 12_000
-
-pub data Probe { id: KnotId, joint: Joint, others: Model }
-
-pub fn Probe.at(self, x: F64) -> Knot { Knot { id: @id, x, joint: @joint } }
 
 pub data Survey {
   probe: Probe,
@@ -30,10 +27,7 @@ pub live is_working = @found is none and @probe is not none
 
 fn choose_probe() -> Probe? {
   model = session.study.model
-  if session.selected_knot is some(knot) {
-    return Probe { id: knot.id, joint: knot.joint, others: model.without(knot.id) }
-  }
-
+  if session.selected_knot is some(knot) { return probe_for(knot, model) }
   Probe { id: try model.unused_id(), joint: :sharp, others: model }
 }
 
@@ -47,7 +41,7 @@ fn runs_along(trial: Probe, take places: List<F64>) -> List<List<Point>> {
   var runs: List<List<Point>> = [[]]
   for i, x in places {
     if (i + 1) % places_per_frame == 0 { _ = await Window.next_frame() }
-    match error_of(trial.others.placing(trial.at(x))) {
+    match error_of(trial.model_at(x)) {
       some(error) => runs[runs.size - 1].push(Point { x, y: error })
       none => runs.push([])
     }
