@@ -1,0 +1,104 @@
+import random
+import ../helpers { corner_at, noisy_valley }
+import ./curve { Point }
+import ./hunt { Question, hunt_through }
+import ./model { Knot, Model }
+import ./probe { Probe, probe_for }
+import ./reference { points_of }
+import ./round { cross_validate }
+import ./score { Verdict }
+import ./split { Row, deal }
+
+const corner = Probe { id: 0, joint: :sharp, others: Model { shape: :straight } }
+
+fn luck_of(rows: [Row]) -> Luck { hunt_through(Question { rows, shuffle: 1, probe: corner }) }
+
+test "the count is 4 or less just where the withheld error is under the level" {
+  rows = deal(noisy_valley(), 1)
+  luck = luck_of(rows)
+  var counts = Set<Int>()
+  for step in 300..=3700 {
+    score = Study(rows, corner_at(F64(step) / 100.0)).scores[0]
+    found = weigh(score, luck)
+    expect (found.count <= 4) == (score.error_with < found.level)
+    expect found.count
+      == luck.gains.count(best => score.error_without * (1.0 - best) <= score.error_with)
+    counts.add(found.count)
+  }
+
+  expect counts.has(4) and counts.has(5)
+}
+
+test "only Useful changes, and only at a count of 5 or more" (verdict: Verdict) {
+  (count, is_lucky) = each((0, false), (4, false), (5, true), (99, true))
+  score = Score { ..Study(deal(noisy_valley(), 1), corner_at(20.0)).scores[0], verdict }
+  expect after_test(score, none) == score
+  expect after_test(score, Finding { count, streak: 0.0, level: 1.0 })
+    == Score { ..score, verdict: if is_lucky and verdict == :useful { :unclear } else { verdict } }
+}
+
+test "a result speaks only for its own knot, and only while it's up to date" {
+  rows = deal(noisy_valley(), 1)
+  model = corner_at(20.0).placing(Knot { id: 1, x: 30.0 })
+  luck = hunt_through(Question { rows, shuffle: 1, probe: probe_for(model.knots[1], model) })
+  study = Study(rows, model)
+  expect study.scores.map(score => finding_for(score, study, 1, [luck]) is none) == [true, false]
+  moved = Study(rows, model.placing(Knot { id: 0, x: 21.0 }))
+  expect finding_for(moved.scores[1], moved, 1, [luck]) is none
+}
+
+fn at_best_place(rows: [Row]) -> Score {
+  best = corner.places(rows).min_by(x => cross_validate(rows, corner_at(x)).error())
+  Study(rows, corner_at(best else panic("there's no place"))).scores[0]
+}
+
+test "a series that's the real one again matches it, whatever the units" {
+  // Only four rows are off the line, so the coins often give them all back, or all mirrored.
+  pairs = [(0.0, 1.0), (4.0, -1.0), (7.0, -1.0), (11.0, 1.0)]
+  on_line = [1.0, 2.0, 3.0, 5.0, 6.0, 8.0, 9.0, 10.0].map(x => (x, 0.0))
+  points = points_of(pairs + on_line[..])
+  rows = deal(points, 1)
+  (score, luck) = (at_best_place(rows), luck_of(rows))
+  real = gain(score.error_with, score.error_without)
+  expect luck.gains.count(best => best.is_near(real, 1e-12)) >= 5
+
+  unit = each(0.1, 0.7, 1.0, 3.0, 1e20)
+  scaled = deal(points.map(point => Point { ..point, y: (point.y + point.x / 3.0) * unit }), 1)
+  expect weigh(at_best_place(scaled), luck_of(scaled)).count
+    == luck.gains.count(best => best > real - 1e-6)
+}
+
+// Of some series of 60 rows, how many are useful at the best place, before the test and after it.
+fn useful_among(draws: Int, carried: F64, spread: F64, turn: F64) -> (Int, Int) {
+  var before = 0, after = 0
+  for seed in 0..draws {
+    var rng = random.new(seed), points = List<Point>(), noise = 0.0
+    for x in 0..60 {
+      noise = carried * noise + spread * rng.normal()
+      points.push(Point { x: F64(x), y: 0.1 * F64(x) + turn * F64(max(x - 30, 0)) + noise })
+    }
+
+    rows = deal(points, 1)
+    score = at_best_place(rows)
+    if score.verdict != :useful { continue }
+    before += 1
+    if after_test(score, weigh(score, luck_of(rows))).verdict == :useful { after += 1 }
+  }
+
+  (before, after)
+}
+
+test "a best place in independent noise seldom stays useful" {
+  set_time_limit(300s)
+  expect useful_among(100, 0.0, 1.0, 0.0).1 <= 15
+}
+
+test "a best place in streaky noise seldom stays useful" {
+  set_time_limit(300s)
+  expect useful_among(100, 0.7, 0.71, 0.0).1 <= 18
+}
+
+test "a real bend nearly always stays useful" {
+  set_time_limit(300s)
+  expect useful_among(100, 0.0, 1.0, -0.2).1 >= 90
+}
