@@ -1,5 +1,5 @@
 // These read the charts as a person does, by the labels on their axes.
-import test_tabs { BrowserTab, css, open_tab }
+import test_tabs { BrowserTab, css, open_tab, wait }
 import ./chart/scale { Scale }
 import ./rules/curve { Point }
 import ./rules/model { Knot, Model }
@@ -103,4 +103,29 @@ pub fn fitting_errors(points: [Point], model: Model) -> List<F64> {
 
 pub fn typical(errors: [F64]) -> F64 {
   errors.sum(error => error.powi(2) / F64(errors.size)).sqrt()
+}
+
+pub fn move_knot(tab: BrowserTab, letter: Str, x: F64) {
+  tab.type("Position of {letter}", "{x}")
+  tab.press("enter")
+}
+
+pub fn luck_button(letter: Str) -> Text { css("[aria-label='Luck at {letter}'] button") }
+
+// What a knot's card says about luck, a sentence at a time.
+pub fn luck_notes(tab: BrowserTab, letter: Str) -> List<Text> {
+  tab.texts(css("[aria-label='Luck at {letter}'] p"))
+}
+
+pub fn luck_count(tab: BrowserTab, letter: Str) -> Int? {
+  note = try luck_notes(tab, letter).first()
+  (try (try note.strip_prefix("Luck did as well in ")).strip_suffix(" of 99 made-up series."))
+    .to_int()
+}
+
+// Runs a knot's test to its end, and returns the count.
+pub fn test_luck(tab: BrowserTab, letter: Str) -> Int {
+  tab.click(luck_button(letter))
+  wait(2s)
+  luck_count(tab, letter) else panic("the test gave no count")
 }

@@ -48,4 +48,10 @@
 .pips i { width: 9px; height: 9px; border: 1.5px solid var(--input); border-radius: 50%; }
 .pips .helped { border-color: var(--verdict); background: var(--verdict); }
 
+.luck { padding-top: 0.5rem; border-top: 1px solid var(--border); color: var(--muted-foreground); font-size: 0.8rem; }
+.luck progress { flex: 1; width: 0; }
+.luck .progress-text { font-variant-numeric: tabular-nums; }
+.luck p:first-child { margin-top: 0.35rem; }
+.luck .count { color: var(--foreground); font-weight: 600; }
+
 .slopes { color: var(--muted-foreground); font-size: 0.8rem; }

@@ -1,4 +1,5 @@
 import ../rules/curve { Point }
+import ../state/luck
 import ../state/session
 import ../state/spotlight
 import ./axes { Grid, KnotGuides }
@@ -43,7 +44,7 @@ pub view ErrorPlot(x: Scale, width: F64) {
       aria-label="Each row's leftover error"
     >
       <Grid plane={@plane} gap={16.0}/>
-      <KnotGuides plane={@plane} scores={session.study.scores}/>
+      <KnotGuides plane={@plane} scores={luck.scores}/>
       <path class="stems above" d={@plane.stems(@points.filter(point => point.y > 0.0))}/>
       <path class="stems below" d={@plane.stems(@points.filter(point => point.y < 0.0))}/>
       <path class="dots" d={@plane.dots(@points)}/>

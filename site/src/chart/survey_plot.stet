@@ -2,6 +2,7 @@ import ../rules/curve { Point }
 import ../rules/model { Knot }
 import ../rules/score { is_lower }
 import ../state/knots
+import ../state/luck
 import ../state/session
 import ../state/survey { Survey }
 import ../text/numbers { exact }
@@ -50,7 +51,7 @@ view Valleys(found: Survey, lowest: Point, x: Scale) {
   level_y = plane.y.pixel(level)
 
   <Grid plane={plane} gap={16.0}/>
-  <KnotGuides plane={plane} scores={session.study.scores}/>
+  <KnotGuides plane={plane} scores={luck.scores}/>
   for i, run in found.runs key i {
     <polygon class="valley" points={plane.area(run, level)}/>
     <path class="profile" d={plane.line(run)}/>

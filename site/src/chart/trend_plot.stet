@@ -3,6 +3,7 @@ import ../rules/fit { fit }
 import ../state/spotlight
 import ../rules/model { Stretch }
 import ../state/knots
+import ../state/luck
 import ../state/session
 import ../text/refusals { explain }
 import ./axes { Grid, XAxis }
@@ -23,7 +24,7 @@ pub view TrendPlot(x: Scale, width: F64) {
   live ghost = line_without_selected()
 
   // If a handle changed its place in the document as it passed another, it would lose the pointer.
-  live scores = session.study.scores.sorted_by(score => score.knot.id)
+  live scores = luck.scores.sorted_by(score => score.knot.id)
 
   // The browser rounds a click down to a whole pixel, so this takes that pixel's middle.
   fn add_knot(click: PointerEvent) { knots.add_at(x.value(x.start + click.x + 0.5)) }

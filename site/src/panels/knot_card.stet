@@ -6,6 +6,7 @@ import ../rules/score { Score }
 import ../state/knots
 import ../state/session
 import ../text/numbers { figure, percent_apart }
+import ./luck_test { LuckTest }
 
 fn reason(score: Score) -> Text {
   change = percent_apart(score.error_with, score.error_without)
@@ -83,6 +84,7 @@ pub view KnotCard(score: Score) {
         }
       </div>
     </footer>
+    <LuckTest score={score}/>
   </li>
 }
 

@@ -1,9 +1,10 @@
 import ../rules/round { root_mean_square }
+import ../state/luck
 import ../state/session
 import ./knot_card { KnotCard }
 
 pub view Scoreboard() {
-  live scores = session.study.scores.sorted_by(score => score.knot.id)
+  live scores = luck.scores.sorted_by(score => score.knot.id)
 
   <section class="panel scoreboard">
     <h2>"Is each bend earned?"</h2>

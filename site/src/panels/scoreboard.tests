@@ -1,6 +1,6 @@
 import test_tabs { BrowserTab, becomes_true, css, open_tab, wait }
 import ../helpers {
-  add_knot, corner_at, drawn, fitting_errors, hold, knot_x, noisy_valley, open_with, shows_fit,
+  add_knot, corner_at, drawn, fitting_errors, hold, knot_x, move_knot, noisy_valley, open_with, shows_fit,
   typical, valley, with_far_off_x, withheld_errors,
 }
 import ../rules/model { Knot, Model }
@@ -111,17 +111,12 @@ fn add_offered_knot(tab: BrowserTab) {
   tab.click(css(".lowest"))
 }
 
-fn move_knot(tab: BrowserTab, x: Int) {
-  tab.type("Position of A", "{x}")
-  tab.press("enter")
-}
-
 test "cubics on an exact line earn no knot, even with one far-off x" {
   tab = open_with(with_far_off_x(x => 2.0 * x + 1.0))
   tab.click("Cubic")
   add_offered_knot(tab)
   for x in [8, 10, 15, 30] {
-    move_knot(tab, x)
+    move_knot(tab, "A", F64(x))
     expect tab.texts(css(".verdict, .reason"))
       == ["Not earned", "It doesn't change the withheld error."]
   }
@@ -133,7 +128,7 @@ test "nothing on the page takes an exact line's magnified rounding for an error"
   tab.click("Cubic")
   expect tab.texts(css(".total")) == ["0", "0"]
   add_offered_knot(tab)
-  move_knot(tab, 10)
+  move_knot(tab, "A", 10.0)
   for button in ["Withheld", "Fold {deal(points, 1)[40].fold + 1}", "Download CSV"] {
     tab.click(button)
   }
@@ -150,7 +145,7 @@ test "nothing on the page takes an exact line's magnified rounding for an error"
 test "a real bend is still useful beside that far-off x" {
   tab = open_with(with_far_off_x(x => max(2.0 * x + 1.0, 5.0 * x - 59.0)))
   add_offered_knot(tab)
-  move_knot(tab, 20)
+  move_knot(tab, "A", 20.0)
   expect tab.texts(css(".verdict, .comparison > div"))[..3]
     == ["Useful", "Without it 24,250", "With it 0"]
 }
