@@ -73,8 +73,11 @@
 .valley { fill: var(--chart-1); opacity: 0.14; }
 .profile { stroke: var(--chart-1); stroke-width: 2; }
 .here { fill: var(--chart-1); stroke: var(--card); stroke-width: 2; }
-.level, .plot-note { fill: var(--muted-foreground); font-size: 12px; }
-.level { stroke: var(--card); stroke-width: 4; paint-order: stroke; text-anchor: end; }
+.level, .luck-level, .plot-note { fill: var(--muted-foreground); font-size: 12px; }
+.level, .luck-level { stroke: var(--card); stroke-width: 4; paint-order: stroke; }
+.level { text-anchor: end; }
+.luck-level { fill: var(--foreground); }
+.luck-line { stroke: var(--foreground); stroke-width: 1; }
 .plot-note { text-anchor: middle; }
 .survey-caption .segmented { flex-wrap: wrap; }
 .lowest { min-width: 10rem; }

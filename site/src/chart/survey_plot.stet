@@ -1,5 +1,5 @@
 import ../rules/curve { Point }
-import ../rules/model { Knot }
+import ../rules/model { Knot, KnotId }
 import ../rules/score { is_lower }
 import ../state/knots
 import ../state/luck
@@ -41,13 +41,21 @@ pub view SurveyPlot(x: Scale, width: F64) {
   </figure>
 }
 
+fn luck_level_of(id: KnotId) -> F64? {
+  score = try session.study.scores.first_where(it => it.knot.id == id)
+  luck.finding(score)?.level
+}
+
 view Valleys(found: Survey, lowest: Point, x: Scale) {
   level = found.error_without
+  luck_level = luck_level_of(found.probe.id)
+  to_beat = luck_level else level
+  bottom = min(min(lowest.y, level), to_beat)
 
-  // Near an end the error can soar, so the plot stops a little above the level to beat.
-  top = max(level, lowest.y)
-    + max(max((level - lowest.y) * 0.2, level * 0.03), session.noise * 100.0)
-  plane = Plane { x, y: covering([min(lowest.y, level), top], 0.05, height - 4.0, 6.0) }
+  // Near an end the error can soar, so the plot stops a little above the levels to beat.
+  top = max(max(level, lowest.y), to_beat)
+    + max(max((level - bottom) * 0.2, level * 0.03), session.noise * 100.0)
+  plane = Plane { x, y: covering([bottom, top], 0.05, height - 4.0, 6.0) }
   level_y = plane.y.pixel(level)
 
   <Grid plane={plane} gap={16.0}/>
@@ -58,6 +66,13 @@ view Valleys(found: Survey, lowest: Point, x: Scale) {
   }
   <line class="ghost-line" x1={x.start} x2={x.end} y1={level_y} y2={level_y}/>
   <text class="level" x={x.end} y={level_y - 5.0}>"{session.error_text(level)} without it"</text>
+  if luck_level is some(error) {
+    y = plane.y.pixel(error)
+    <line class="luck-line" x1={x.start} x2={x.end} y1={y} y2={y}/>
+    <text class="luck-level" x={x.start + 4.0} y={y - 5.0}>
+      "Under {session.error_text(error)} beats luck"
+    </text>
+  }
   if session.selected_knot is some(knot) {
     <circle
       class="here"

@@ -1,7 +1,8 @@
 import random
-import test_tabs { becomes_true, css, wait }
+import test_tabs { BrowserTab, becomes_true, css, wait }
 import ../helpers {
-  add_knot, corner_at, drawn, knot_x, noisy_valley, open_with, typical, valley, withheld_errors,
+  add_knot, corner_at, drawn, hold, knot_x, luck_count, move_knot, noisy_valley, number, open_with,
+  test_luck, typical, valley, withheld_errors, y_axis,
 }
 import ../rules/model { Model }
 import ../state/setup { Setup }
@@ -57,4 +58,45 @@ test "a new knot is offered just when some place has room, however the xs are sp
   tab = open_with(points)
   wait(1s)
   expect tab.is_enabled(css(".lowest")) == has_room
+}
+
+// The level that the label gives, which has to be where the line is drawn, and on the plot.
+fn luck_level(tab: BrowserTab) -> F64 {
+  level = number(tab.texts(css(".luck-level"))[0].words().list()[1])
+  pixel = number(tab.attribute(css(".luck-line"), "y1") else "")
+  expect 6.0 <= pixel <= 100.0 and y_axis(tab, "#survey").pixel(level).is_near(pixel, 0.5)
+  level
+}
+
+test "a tested knot's map has the level that it must get under, which a drag doesn't move" {
+  set_time_limit(120s)
+  tab = open_with(noisy_valley())
+  add_knot(tab, 20.0)
+  wait(1s)
+  expect tab.count(css(".luck-line")) == 0
+  _ = test_luck(tab, "A")
+  level = luck_level(tab)
+  expect 4.6 < level < 7.0
+
+  hold(tab, 20.0, 7.0)
+  expect luck_level(tab) == level
+  tab.pointer_up()
+  for x in 10..=18 {
+    move_knot(tab, "A", F64(x))
+    is_under = typical(withheld_errors(noisy_valley(), corner_at(F64(x)))) < level
+    expect luck_count(tab, "A") is some(count) and (count <= 4) == is_under
+  }
+
+  tab.click("New")
+  wait(1s)
+  expect tab.count(css(".level")) == 1 and tab.count(css(".luck-line")) == 0
+}
+
+test "the map makes room for a level that no place gets under" {
+  set_time_limit(120s)
+  tab = open_with(List.filled_by(30, x => Point { x: F64(x), y: F64(x * x * 7 % 11) }))
+  add_knot(tab, 15.0)
+  _ = test_luck(tab, "A")
+  level = luck_level(tab)
+  expect drawn(tab, "#survey", ".profile").all(point => point.y > level)
 }
