@@ -18,7 +18,7 @@
 
 .method {
   display: grid;
-  grid-template-columns: repeat(auto-fit, minmax(17rem, 1fr));
+  grid-template-columns: repeat(auto-fit, minmax(min(20rem, 100%), 1fr));
   gap: 1.25rem 2.5rem;
   padding: 1rem 0.75rem 0;
 }

@@ -17,10 +17,27 @@ pub view Method() {
       </p>
     </section>
     <section>
+      <h2>"The test against luck"</h2>
+      <p>
+        "It makes up 99 series that lack the knot's bend, from the line without it and that line's "
+        "own errors, flipped by a coin. In each, it hunts for the knot's best place. If 5 or more "
+        "of them gain as much as your knot does, a useful knot becomes too close to call."
+      </p>
+    </section>
+    <section>
+      <h2>"The streak"</h2>
+      <p>
+        "This is how much of each leftover error carries over to the next row. At 0 none does, and "
+        "near 1 the errors stay on one side for long runs, which look like bends. The made-up "
+        "noise gets the same streak."
+      </p>
+    </section>
+    <section>
       <h2>"When to doubt it"</h2>
       <p>
         "Hunt long enough and some place will look good by luck, all the more if the noise runs in "
-        "streaks. Each knot is judged with the others in place, so two at one bend can both look "
+        "streaks, so test it. Streaks can also hide a real bend, and very long ones can still fool "
+        "the test. Each knot is judged with the others in place, so two at one bend can both look "
         "needless. Remove them one at a time."
       </p>
     </section>
