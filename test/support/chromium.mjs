@@ -78,6 +78,8 @@ export async function openSite() {
   const { sessionId } = await command("Target.attachToTarget", { targetId, flatten: true });
   const send = (method, params) => command(method, params, sessionId);
   await send("Emulation.setFocusEmulationEnabled", { enabled: true });
+  const mouse = (type, place) =>
+    send("Input.dispatchMouseEvent", { type, ...place, button: "left", clickCount: 1 });
 
   return {
     load: () => send("Page.navigate", { url }),
@@ -99,14 +101,27 @@ export async function openSite() {
       assert.deepEqual(await this.run(code), wanted);
     },
 
-    async click(selector) {
-      const middle = await this.run((selector) => {
+    middleOf(selector) {
+      return this.run((selector) => {
         const box = document.querySelector(selector).getBoundingClientRect();
         return { x: box.x + box.width / 2, y: box.y + box.height / 2 };
       }, selector);
-      for (const type of ["mousePressed", "mouseReleased"]) {
-        await send("Input.dispatchMouseEvent", { type, ...middle, button: "left", clickCount: 1 });
-      }
+    },
+
+    async click(selector) {
+      const middle = await this.middleOf(selector);
+      for (const type of ["mousePressed", "mouseReleased"]) await mouse(type, middle);
+    },
+
+    async dragRight(selector, pixels) {
+      const { x, y } = await this.middleOf(selector);
+      await mouse("mousePressed", { x, y });
+      for (const type of ["mouseMoved", "mouseReleased"]) await mouse(type, { x: x + pixels, y });
+    },
+
+    async countWorkers() {
+      const { targetInfos } = await command("Target.getTargets");
+      return targetInfos.filter((target) => target.type === "worker").length;
     },
 
     async pressPaste() {
