@@ -119,8 +119,9 @@ pub fn luck_notes(tab: BrowserTab, letter: Str) -> List<Text> {
 
 pub fn luck_count(tab: BrowserTab, letter: Str) -> Int? {
   note = try luck_notes(tab, letter).first()
-  (try (try note.strip_prefix("Luck did as well in ")).strip_suffix(" of 99 made-up series."))
-    .to_int()
+  (try (try note.strip_prefix("Luck did as well in ")).strip_suffix(
+    " of 99 made-up series."
+  )).to_int()
 }
 
 // Runs a knot's test to its end, and returns the count.

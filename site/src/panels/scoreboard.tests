@@ -1,7 +1,7 @@
 import test_tabs { BrowserTab, becomes_true, css, open_tab, wait }
 import ../helpers {
-  add_knot, corner_at, drawn, fitting_errors, hold, knot_x, move_knot, noisy_valley, open_with, shows_fit,
-  typical, valley, with_far_off_x, withheld_errors,
+  add_knot, corner_at, drawn, fitting_errors, hold, knot_x, move_knot, noisy_valley, open_with,
+  shows_fit, typical, valley, with_far_off_x, withheld_errors,
 }
 import ../rules/model { Knot, Model }
 import ../rules/split { deal }

@@ -27,8 +27,22 @@ fn weigh(score: Score, luck: Luck) -> Finding {
   }
 }
 
+spec fn speaks_for(luck: Luck, score: Score, study: Study, shuffle: Int) -> Bool {
+  luck.question.probe.id == score.knot.id and luck.question.matches(study, shuffle)
+}
+
 // What the results say of one of the study's knots. Any that are out of date are passed over.
 pub fn finding_for(score: Score, study: Study, shuffle: Int, results: [Luck]) -> Finding? {
+  claim (result is none) == every luck in results { not speaks_for(luck, score, study, shuffle) }
+  claim if result is some(found) {
+    any luck in results {
+      speaks_for(luck, score, study, shuffle)
+        and identical(found.streak, luck.streak)
+        and found.count
+          == luck.gains.count(best => best >= gain(score.error_with, score.error_without) - tie)
+    }
+  }
+
   for luck in results {
     if luck.question.probe.id == score.knot.id and luck.question.is_about(study, shuffle) {
       return weigh(score, luck)
@@ -39,6 +53,12 @@ pub fn finding_for(score: Score, study: Study, shuffle: Int, results: [Luck]) ->
 }
 
 pub fn after_test(score: Score, finding: Finding?) -> Score {
+  // The test changes no figure, and can only turn "Useful" into "Too close to call".
+  claim identical(result, Score { ..score, verdict: result.verdict })
+  claim result.verdict == score.verdict or (score.verdict == :useful and result.verdict == :unclear)
+  claim (result.verdict == :useful)
+    == (score.verdict == :useful and not (finding is some(tested) and tested.count >= 5))
+
   could_be_luck = finding is some(found) and found.count >= lucky_count
   if score.verdict == :useful and could_be_luck {
     Score { ..score, verdict: :unclear }

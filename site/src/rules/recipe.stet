@@ -15,6 +15,7 @@ pub type Recipe {
   // The share of each error that's carried over to the next.
   pub readonly streak: F64,
 }
+  claim @fresh.size == @on_line.size
 
 pub fn Recipe.new(rows: [Row], model: Model) -> Recipe fails Refusal {
   line = fit(rows.map(row => row.point), model)

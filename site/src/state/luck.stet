@@ -7,7 +7,9 @@ import ../rules/hunt { Hunt, Luck, Question, series_count }
 import ../rules/model { Knot, KnotId }
 import ../rules/probe { probe_for }
 import ../rules/score { Score }
+import ../rules/study { Study }
 import ./session
+import ./workspace { Workspace }
 
 var results = List<Luck>()
 var asked: Question? = none
@@ -22,7 +24,14 @@ pub fn finding(score: Score) -> Finding? {
   finding_for(score, session.study, session.shuffle, @results)
 }
 
+// Every change to the rows, the folds, the knots or the undo history takes one of these calls.
+spec fn leaves_study_alone() -> Bool {
+  Workspace.new never called and Study.refit never called and session.record_step never called
+}
+
 pub fn start(knot: Knot) {
+  claim leaves_study_alone()
+
   @results.retain(luck => luck.question.probe.id != knot.id)
   probe = probe_for(knot, session.study.model)
   @asked = Question { rows: session.study.rows, shuffle: session.shuffle, probe }
@@ -35,12 +44,16 @@ fn is_current(question: Question) -> Bool { question.is_about(session.study, ses
 task drop_outdated {
   restart on session.study.model, session.dataset, session.shuffle
 
+  claim leaves_study_alone()
+
   @results.retain(luck => is_current(luck.question))
   if @asked is some(question) and not is_current(question) { stop() }
 }
 
 task run_test {
   restart on @asked
+
+  claim leaves_study_alone()
 
   @series_done = 0
   question = copy (@asked else return)
