@@ -1,5 +1,6 @@
 // Makes up series that follow a line, with noise that's as large and as streaky as the real rows'.
 import random
+import ./curve { Point }
 import ./fit { Refusal, fit }
 import ./model { Model }
 import ./split { Row }
@@ -19,14 +20,18 @@ pub type Recipe {
 
 pub fn Recipe.new(rows: [Row], model: Model) -> Recipe fails Refusal {
   line = fit(rows.map(row => row.point), model)
-  var on_line = rows.sorted_by(row => row.point.x)
-  errors = on_line.map(row => row.point.y - line.at(row.point.x))
-  for edit row in on_line { row.point.y = line.at(row.point.x) }
+  from_left = rows.sorted_by(row => row.point.x)
+  errors = from_left.map(row => row.point.y - line.at(row.point.x))
+  on_line = from_left.map(row => with_y(row, line.at(row.point.x)))
 
   streak = streak_of(errors)
   fresh = List.filled_by(errors.size, i => errors[i] - streak * (errors.get(i - 1) else 0.0))
   Recipe { on_line, fresh, streak }
 }
+
+// If any code edited a row in place, the page would copy rows where it now shares them, and every
+// fit would be slower.
+fn with_y(row: Row, y: F64) -> Row { Row { ..row, point: Point { ..row.point, y } } }
 
 fn streak_of(errors: [F64]) -> F64 {
   var products = 0.0
@@ -37,10 +42,10 @@ fn streak_of(errors: [F64]) -> F64 {
 // The coins depend only on the split's number and the series'.
 pub fn Recipe.series(self, shuffle: Int, number: Int) -> List<Row> {
   var coins = random.stream(shuffle, first_stream + number)
-  var rows = copy @on_line, noise = 0.0
-  for i, fresh in @fresh {
-    noise = @streak * noise + if coins.chance(0.5) { fresh } else { -fresh }
-    rows[i].point.y += noise
+  var rows = List<Row>(), noise = 0.0
+  for i, row in @on_line {
+    noise = @streak * noise + if coins.chance(0.5) { @fresh[i] } else { -@fresh[i] }
+    rows.push(with_y(row, row.point.y + noise))
   }
 
   rows
