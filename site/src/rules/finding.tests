@@ -2,7 +2,7 @@ import random
 import ../helpers { corner_at, noisy_valley }
 import ./curve { Point }
 import ./hunt { Question, hunt_through }
-import ./model { Knot, Model }
+import ./model { Joint, Knot, Model, Shape }
 import ./probe { Probe, probe_for }
 import ./reference { points_of }
 import ./round { cross_validate }
@@ -101,4 +101,25 @@ test "a best place in streaky noise seldom stays useful" {
 test "a real bend nearly always stays useful" {
   set_time_limit(300s)
   expect useful_among(100, 0.0, 1.0, -0.2).1 >= 90
+}
+
+test "any accepted knot can be tested, with shared or far-off xs and in any units" (
+  seed: u16,
+  shape: Shape,
+  joint: Joint,
+) {
+  set_time_limit(120s)
+  var rng = random.new(seed)
+  units = [1e-50, 1.0, 1e50]
+  (x_unit, y_unit) = (units[rng.below(3)], units[rng.below(3)])
+  var xs = List.filled_by(6 * (shape.degree + 1), _ => F64(rng.below(16)))
+  if rng.chance(0.5) { xs.push(F64.from_decimal(1, 2 + rng.below(7))) }
+  rows = deal(xs.map(x => Point { x: x * x_unit, y: F64(rng.below(3)) * y_unit }), 1)
+  knot = Knot { id: 0, x: 7.5 * x_unit, joint }
+  study = Study(rows, Model { shape, knots: [knot] }) catch _ { return }
+
+  luck = hunt_through(Question { rows, shuffle: 1, probe: probe_for(knot, study.model) })
+  found = finding_for(study.scores[0], study, 1, [luck]) else panic("there's no finding")
+  expect luck.gains.all(best => best.is_finite() and best <= 1.0)
+  expect 0.0 <= found.streak < 1.0 and found.level.is_finite() and found.level >= 0.0
 }
