@@ -26,7 +26,8 @@ earned. It has no server. It's written in Stet, whose pages are experimental.
 ## The rules, and what's proved
 
 The line and the verdicts on the page come from a `Study` (site/src/rules), which is held with any
-drag in a `Workspace` (site/src/state). Their claims are proved for calls that return.
+drag in a `Workspace` (site/src/state). A test against luck leaves a `Luck`, which may then lower a
+verdict. Their claims are proved for calls that return.
 
 | Rule | Proved | Only tested |
 |-|-|-|
@@ -35,6 +36,8 @@ drag in a `Workspace` (site/src/state). Their claims are proved for calls that r
 | A knot is useful only if it lowers the withheld error. | "With it" is this study's withheld error, and "Without it" is the one on the same split with just that knot gone. "Useful" and "Too close to call" both mean that the first is strictly lower. "It raises" means that it's higher, and "doesn't change" that they differ by no more than rounding, or that the rows were found to lie on the line without it. Such a knot is always "Not earned", doesn't change the error and helps no fold. A fold counts as helped only if its own error is lower. | Telling "Useful" from "Too close to call", how much counts as rounding, finding that the rows lie on a line, and that real bends and helped folds get their credit. |
 | Pieces with too few points are refused. | In a study, each piece has at least 2, 3 or 4 different xs, as it's straight, quadratic or cubic, whichever fold is withheld. A fit or a round that gives that refusal names a piece that's really short. A refused change leaves the workspace as it was. | A study whose pieces all have enough points is accepted. |
 | Each row is in exactly one piece. | A study's knots run strictly from left to right, and each row is in one piece. Its line, and each fold's, changes pieces at those knots, and predicts a row by the piece that it's in. | The pieces meet, are smooth where they should be, and have the least squared error. |
+| A count comes from all 99 series, made for the present study. | A result has one best gain from each of 99 series, which were made from the rows, the split's number and the line without the knot that it was asked about. A knot gets a count just when it has a result whose data, split, shape, joint and other knots are the present ones, and it's counted over all of that result's gains. | The streak, the made-up noise, the places, working out a gain and picking the best, and the map's level. Also that the page asks about the study that it shows, stops a test, and throws an outdated result away for good. |
+| The test can only turn "Useful" into "Too close to call". | Applying a count to a score changes nothing else, and does that just at a count of 5 or more. Starting, running and dropping a test never make a workspace, refit the study or record a step to undo. | The card and all three plots show that verdict. |
 
 **Where the proofs stop.** They say which rows and knots each line was fitted to, and nothing of the
 arithmetic that fits it. No claim covers what a view draws, so a card's wording, its percentage and
@@ -51,7 +54,8 @@ and Escape fit an earlier line again, and would panic if it were now refused.
 - All four forms of the formula are worked out from their text by a small calculator, and compared
   with the fitted line. No test runs them in a real spreadsheet, Python or R.
 - test/spreadsheet_paste.mjs pastes text with a picture, as a spreadsheet copies it, into the built
-  site in Chromium. No other browser is tried.
+  site in Chromium. test/luck_at_the_limit.mjs starts and stops a test against luck there, on 25,000
+  rows. No other browser is tried.
 - Reading pasted text, the limits, undo and saving have their own tests. All that's proved of them is
   that text within the limit gives at most 25,000 rows, and that each row is the only two cells of
   some line, read with one mark, which is the picked one if there is one. Splitting lines into cells,
@@ -74,12 +78,32 @@ many of those match or beat the real knot's gain, where it now stands.
 - **Gains within a billionth match,** so rounding doesn't break a tie. A made-up series that happens
   to lie on the line without the knot gains nothing.
 - **There's no noise to test** if the rows lie on the line without the knot.
+- **It takes** about a second at 100 rows. At 25,000 it takes about a minute with one knot and
+  straight pieces, and three with twelve knots and cubics. Those are Chromium's times on an idle
+  machine. It runs in a worker, so the page stays usable. If the worker's script can't be loaded, or
+  the arithmetic overflows, the page says that the test couldn't be run.
+
+This is how often one sharp knot, at the best of the test's places, ends "Useful". Each line is 1,000
+drawn series of y = 0.1x plus noise, with x from 0 to 59, on split no. 1. The noise is normal, with a
+standard deviation of about 1. The tests repeat the first 100 series of the first, second and fourth
+lines, and the rest were measured once.
+
+| Bend | Share of the noise that carries over to the next row | Untested | Tested |
+|-|-|-:|-:|
+| None | 0 | 18% | 2% |
+| None | 0.7 | 76% | 6% |
+| None | 0.95 | 95% | 18% |
+| The slope falls by 0.2 at x = 30 | 0 | 100% | 100% |
+| The same | 0.7 | 100% | 64% |
+
+**The test has a limit on each side.** Streaky noise can hide a real bend, as in the last line, and
+very long streaks can still fool it, as in the third.
 
 ## What the brief left open
 
 - **There are three verdicts.** A knot is *useful* if its gain in squared error, row by row, is over
-  one standard error. A smaller gain is *too close to call*, and no gain is *not earned*. A gain
-  that's only floating-point rounding counts as none.
+  one standard error. A smaller gain is *too close to call*, as is one that the test finds luck can
+  match, and no gain is *not earned*. A gain that's only floating-point rounding counts as none.
 - **Rounding** is about a billionth of the ys' range, and more if the xs or ys have more digits than
   a float holds. A smaller bend counts as rounding, such as one of 14 in ys that span 1e11.
 - **A knot isn't earned if the rows lie on the line without it.** They do if one of that line's five
@@ -88,8 +112,9 @@ many of those match or beat the real knot's gain, where it now stands.
   on each side. Noise under the allowance is taken for rounding, even where a far-off x would magnify
   it. And if all five folds have a row so isolated that its fit misses it, rounding can still earn
   a knot.
-- **The scores are a little hopeful,** since you choose where the knots go while looking at them.
-  They also take the rows' noise to be independent. The page says both.
+- **An untested verdict can be luck,** since you choose where the knots go while looking at the
+  scores, and they take the rows' noise to be independent. On 60 rows with no bend, the best place is
+  "Useful" 18% of the time, and 76% in streaky noise. The test against luck cuts those to 2% and 6%.
 - **The pieces always meet.** A smooth knot matches their slopes, and for cubics their curvature.
   Straight pieces can't do that, so asking for a smooth knot makes them quadratic.
 - **Each piece needs enough points of its own,** even where its neighbors would pin it down. A point
