@@ -21,6 +21,7 @@ earned. It has no server. It's written in Stet, whose pages are experimental.
 - Each knot's card has its verdict. **Show fold** shows one of the fits behind it, and
   **Reshuffle** tries another split.
 - **Test against luck** says how often a hunt through noise does as well as that knot.
+- Tick **Ignore** in the table of rows to see the line and the verdicts without a stray row.
 - Copy the **formula** as math, for a spreadsheet, or in Python or R, or download the fitted rows.
 
 ## The rules, and what's proved
@@ -61,6 +62,24 @@ and Escape fit an earlier line again, and would panic if it were now refused.
   some line, read with one mark, which is the picked one if there is one. Splitting lines into cells,
   reading a number, the guess, the warning and that no good line is left out are only tested.
 
+## Ignoring a row
+
+An ignored row is neither fitted nor withheld. The line, the errors, the verdicts, the map, the test
+against luck and the formula all come from the other rows, so its y has no effect on any of them.
+
+- **Every row keeps its fold.** The folds are dealt to all the rows, ignored or not, by Reshuffle too.
+  A tick leaves the knots and the pieces' shape as they are.
+- **The row stays on show,** as a hollow dot on the main chart, whose axes don't move. It has no bar
+  among the leftover errors. In the table and the download, its fitted value and errors are empty.
+- **A tick is refused if it would leave a piece too few points,** as a knot's move is. The box goes
+  back to how it was, and the page says why. So is a tick or an untick that leaves numbers too
+  extreme to fit.
+- **Each tick or untick is one step to undo.** One that's made during a drag first drops the knot
+  where it is, which is a step of its own.
+- **Ticks are saved** with the rest of the work, and a save from before there were any opens with
+  none. Accepting the data dialog, even with Keep the knots, or opening an example clears them.
+  Edit the current data gives every row.
+
 ## Testing a knot against luck
 
 The test makes up 99 series that lack the knot's bend. Each is the line without the knot, plus noise
@@ -71,8 +90,8 @@ many of those match or beat the real knot's gain, where it now stands.
 - **At a count of 5 or more,** "Useful" becomes "Too close to call". Nothing else changes. The map's
   level line is the withheld error that the knot must get under for a count of 4 or less.
 - **A result lasts** while its knot is moved, even by Undo, and while others are selected. It goes,
-  and a running test stops, when the data, the split, the shape, its joint or another knot changes,
-  or its knot is removed. It doesn't come back, and isn't saved.
+  and a running test stops, when the data, the ignored rows, the split, the shape, its joint or
+  another knot changes, or its knot is removed. It doesn't come back, and isn't saved.
 - **One test runs at a time,** and a stopped one has no count. Testing a knot again drops its result
   until the new one is done. The coins depend only on the split's number.
 - **Gains within a billionth match,** so rounding doesn't break a tie. A made-up series that happens
