@@ -47,6 +47,11 @@ pub fn noisy_valley() -> List<Point> {
     .map(point => Point { ..point, y: point.y + (point.x * point.x * 7.0).floor_mod(11.0) - 4.0 })
 }
 
+// Row 23, at x = 22, has a bad reading.
+pub fn with_stray(y: F64 = 120.0) -> List<Point> {
+  noisy_valley().map(point => Point { ..point, y: if point.x == 22.0 { y } else { point.y } })
+}
+
 // The xs run from 0 to 39, and then there's one at 100,000.
 pub fn with_far_off_x(trend: fn(F64) -> F64) -> List<Point> {
   (List.filled_by(40, x => F64(x)) + [1e5]).map(x => Point { x, y: trend(x) })

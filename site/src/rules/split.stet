@@ -42,6 +42,16 @@ fn draw_folds(xs: [F64], seed: Int) -> List<Fold> {
   folds
 }
 
+// The rows that are fitted and withheld, which are all but those at the ignored positions.
+pub fn in_use(rows: [Row], ignored: Set<Int>) -> List<Row> {
+  var used = List<Row>()
+  for i, row in rows {
+    if not ignored.has(i) { used.push(row) }
+  }
+
+  used
+}
+
 // The points that are left to fit while one fold is withheld.
 pub fn kept(rows: [Row], withheld: Int) -> List<Point> {
   claim identical(result, rows.filter(row => row.fold != withheld).map(row => row.point))

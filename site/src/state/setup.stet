@@ -1,7 +1,7 @@
 import json { Json }
 import ../rules/fit { Refusal }
 import ../rules/model { Model }
-import ../rules/split { deal }
+import ../rules/split { Row, deal, in_use }
 import ../rules/study { Study }
 import ../text/reading { Dataset }
 
@@ -13,13 +13,18 @@ pub data Setup {
   shuffle: Int = 1,
   // For an example, this says how its data was made.
   story: Text = "",
+  // The positions of the ignored rows among the dataset's points.
+  ignored: Set<Int> = Set(),
 }
 
 pub Setup is Json
 
 pub fn Setup.is_example(self) -> Bool { not @story.is_empty() }
 
-pub fn Setup.study(self) -> Study fails Refusal { Study(deal(@dataset.points, @shuffle), @model) }
+// The ignored rows are dealt too, so that ignoring one moves no other to a new fold.
+pub fn Setup.rows(self) -> List<Row> { deal(@dataset.points, @shuffle) }
+
+pub fn Setup.study(self) -> Study fails Refusal { Study(in_use(@rows(), @ignored), @model) }
 
 pub fn Setup.refusal(self) -> Refusal? {
   _ = @study() catch refused { return refused }

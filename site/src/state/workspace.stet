@@ -1,6 +1,6 @@
 import ../rules/fit { Refusal }
 import ../rules/model { Knot, Model }
-import ../rules/split { deal }
+import ../rules/split { deal, in_use }
 import ../rules/study { Study }
 import ./setup { Setup }
 
@@ -14,8 +14,11 @@ pub type Workspace {
 }
   // The split stays fixed, whatever is done to the knots.
   claim every method { identical(@study.rows, old @study.rows) }
-  // It's the split that the page names, of the data that it plots.
-  claim identical(@study.rows, deal(@settled.dataset.points, @settled.shuffle))
+  // It's the split that the page names, of the data that it plots, less the rows that are ignored.
+  claim identical(
+    @study.rows,
+    in_use(deal(@settled.dataset.points, @settled.shuffle), @settled.ignored),
+  )
   // Between drags, the knots that are saved are the ones that are shown.
   claim @dragged is not none or identical(@study.model, @settled.model)
 
