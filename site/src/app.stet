@@ -13,8 +13,10 @@ import ./panels/workbench { Workbench }
 import ./state/session
 import ./state/workspace { Workspace }
 
-// The split changes only as the page opens, or by new data, Reshuffle, Undo or Redo.
+// The split changes only as the page opens, or by new data, Reshuffle, Undo or Redo. Ignoring a row
+// makes a workspace too, but keeps the split.
 claim never uses Workspace.new except [
+  Workspace.ignoring,
   session.first_workspace,
   session.open,
   session.reshuffle,

@@ -115,6 +115,29 @@ pub fn move_knot(tab: BrowserTab, letter: Str, x: F64) {
   tab.press("enter")
 }
 
+// The ticket's starting point for ignoring a row.
+pub fn open_with_stray(y: F64 = 120.0) -> BrowserTab {
+  tab = open_with(with_stray(y))
+  add_knot(tab, 20.0)
+  tab
+}
+
+pub fn toggle_row(tab: BrowserTab, row: Int) {
+  if tab.is_visible("Show the table") { tab.click("Show the table") }
+  tab.click("Ignore row {row}")
+}
+
+// The numbers of the rows whose Ignore box is ticked.
+pub fn ticked_rows(tab: BrowserTab) -> List<Text> {
+  if tab.is_visible("Show the table") { tab.click("Show the table") }
+  tab.texts(css(".rows tr:has(input:checked)")).map(line => Text(line.cut(' ').0))
+}
+
+// The only knot's verdict, and the withheld errors without it and with it.
+pub fn card(tab: BrowserTab) -> List<Text> {
+  tab.texts(css(".verdict, .comparison > div"))[..3]
+}
+
 pub fn luck_button(letter: Str) -> Text { css("[aria-label='Luck at {letter}'] button") }
 
 // What a knot's card says about luck, a sentence at a time.

@@ -29,8 +29,9 @@ fn slopes(knot: Knot) -> Text {
   }
 }
 
-// The chart shows a refusal, but it may be scrolled out of sight by the time that a card is used.
-fn repeat_refusal() {
+// The chart shows a refusal, but it may be scrolled out of sight by the time that a card or the
+// table is used.
+pub fn repeat_refusal() {
   if session.refusal is some(refusal) { toasts.show(explain(refusal), kind: :error) }
 }
 

@@ -3,43 +3,59 @@ import csv
 import fields
 import icons { Icon }
 import extra/data_table
-import ../rules/study { Study }
 import ../state/session
 import ../text/numbers { exact, magnitude, padded }
+import ./knot_card { repeat_refusal }
 
+// An ignored row has no fitted value and no errors.
 data Entry {
   row: Int,
   x: F64,
   y: F64,
-  fitted: F64,
-  fitting_error: F64,
+  fitted: F64? = none,
+  fitting_error: F64? = none,
   fold: Int,
-  withheld_error: F64,
+  withheld_error: F64? = none,
 }
 
 Entry is fields.Fields
 Entry is csv.Csv
 
-fn entries(study: Study, withheld_errors: [F64]) -> List<Entry> {
-  List.filled_by(study.rows.size, i => {
-    point = study.rows[i].point
-    fitted = study.curve.at(point.x)
-    Entry {
-      row: i + 1,
-      x: point.x,
-      y: point.y,
-      fitted,
-      fitting_error: point.y - fitted,
-      fold: study.rows[i].fold + 1,
-      withheld_error: withheld_errors[i],
+fn entries() -> List<Entry> {
+  (curve, ignored, withheld_errors) =
+    (session.study.curve, session.ignored, session.shown_round.errors)
+  var found = List<Entry>(), used = 0
+  for i, row in session.all_rows {
+    point = row.point
+    var entry = Entry { row: i + 1, x: point.x, y: point.y, fold: row.fold + 1 }
+    if not ignored.has(i) {
+      fitted = curve.at(point.x)
+      entry = Entry {
+        ..entry,
+        fitted,
+        fitting_error: point.y - fitted,
+        withheld_error: withheld_errors[used],
+      }
+
+      used += 1
     }
-  })
+
+    found.push(entry)
+  }
+
+  found
+}
+
+fn heading() -> Text {
+  rows = "The {session.dataset.points.size.with_commas()} rows"
+  ignored = session.dataset.points.size - session.study.rows.size
+  if ignored == 0 { rows } else { "{rows}, {ignored.with_commas()} ignored" }
 }
 
 fn download() {
   var writer = csv.Writer.for_programs(',')
   writer.write_header<Entry>()
-  for entry in entries(session.study, session.shown_round.errors) { writer.write_record(entry) }
+  for entry in entries() { writer.write_record(entry) }
   Files.download(File([writer.take_text()], "trend.csv"))
 }
 
@@ -48,7 +64,7 @@ pub view RowsPanel() {
 
   <section class="panel">
     <div class="bar">
-      <h2>"The {session.study.rows.size.with_commas()} rows"</h2>
+      <h2>{heading()}</h2>
       <div class="row">
         <button class="small" aria-expanded={@is_open} on.click={@is_open = not @is_open}>
           if @is_open { "Hide the table" } else { "Show the table" }
@@ -64,34 +80,47 @@ pub view RowsPanel() {
 
 view RowsTable() {
   live columns = [
-    data_table.column("row", "Row", width: 80),
+    data_table.column("ignore", "Ignore", sortable: false, width: 56, has_data: false),
+    data_table.column("row", "Row", width: 72),
     data_table.column("x", session.dataset.x_name),
     data_table.column("y", session.dataset.y_name),
     data_table.column("fitted", "Fitted"),
     data_table.column("fitting_error", "Fitting error"),
-    data_table.column("fold", "Fold", width: 80),
+    data_table.column("fold", "Fold", width: 72),
     data_table.column("withheld_error", "Withheld error"),
   ]
-  live table = data_table.table(
-    entries(session.study, session.shown_round.errors),
-    entry => "{entry.row}",
-    @columns,
-    is_paged: false,
-  )
+  live table = data_table.table(entries(), entry => "{entry.row}", @columns, is_paged: false)
 
   // Digits far below the line's own error would mean nothing.
   live power = magnitude(max(session.shown_round.error(), session.noise * 1000.0)) - 2
 
+  fn cell_for(value: F64?) -> Text {
+    if value is some(number) { padded(number, @power) } else { "" }
+  }
+
   <data_table.Table table={@table} label="Rows" cards={false} class="rows">
     view cell(entry, field) {
       match field {
+        "ignore" => <IgnoreBox row={entry.row}/>
         "x" => "{exact(entry.x)}"
         "y" => "{exact(entry.y)}"
-        "fitted" => "{padded(entry.fitted, @power)}"
-        "fitting_error" => "{padded(entry.fitting_error, @power)}"
-        "withheld_error" => "{padded(entry.withheld_error, @power)}"
+        "fitted" => "{cell_for(entry.fitted)}"
+        "fitting_error" => "{cell_for(entry.fitting_error)}"
+        "withheld_error" => "{cell_for(entry.withheld_error)}"
         else => "{@table.cell_text(entry, field)}"
       }
     }
   </data_table.Table>
+}
+
+view IgnoreBox(row: Int) {
+  <input
+    type="checkbox"
+    aria-label="Ignore row {row}"
+    checked={session.ignored.has(row - 1)}
+    on.change={
+      session.set_ignored(row - 1, checked)
+      repeat_refusal()
+    }
+  />
 }

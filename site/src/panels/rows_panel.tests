@@ -1,5 +1,7 @@
-import test_tabs { css }
-import ../helpers { number, open_with }
+import test_tabs { BrowserTab, css }
+import ../helpers {
+  add_knot, card, knot_x, number, open_with, open_with_stray, ticked_rows, toggle_row, valley,
+}
 import ../rules/reference { points_of }
 import ../rules/split { deal }
 
@@ -20,4 +22,86 @@ test "the table and the download have each row's fit and errors" with test_tabs 
   expect lines[0].join(" ") == "row x y fitted fitting_error fold withheld_error"
   expect lines[1..].map(cells => cells.map(cell => exact(number(cell).round_to(9))).join(" "))
     == ["1 2 12 11 1 {folds[0]} 6", "2 0 0 −1 1 {folds[1]} 6", "3 1 3 5 −2 {folds[2]} −3"]
+}
+
+test "ignoring a stray row refits the line, and shows the bend that it hid" with test_tabs {
+  tab = open_with_stray()
+  expect card(tab) == ["Not earned", "Without it 17.32", "With it 17.5"]
+  expect tab.is_visible("The 41 rows")
+
+  toggle_row(tab, 23)
+  expect card(tab) == ["Useful", "Without it 9.166", "With it 3.366"]
+  expect tab.texts(css(".reason, .comparison > div:last-child, .slopes")) == [
+    "It lowers the withheld error by 63.3%.",
+    "Folds helped 5 of 5",
+    "The slope turns from −1.926 to 0.9536.",
+  ]
+  expect tab.texts(css(".total")) == ["3.366", "3.133"] and tab.is_visible("The 41 rows, 1 ignored")
+  expect tab.is_checked("Ignore row 23") and tab.is_focused("Ignore row 23")
+  lines = tab.texts(css("tbody tr"))
+  expect lines.has("23 22 120 3") and lines.has("24 23 16 15.57 0.43 4 0.94")
+}
+
+fn downloaded(tab: BrowserTab) -> Text {
+  tab.click("Download CSV")
+  files = tab.downloads()
+  files[files.size - 1].text()
+}
+
+test "the download keeps an ignored row and every fold, and unticking undoes it all"
+    with test_tabs {
+  tab = open_with_stray()
+  first = downloaded(tab)
+  toggle_row(tab, 23)
+  second = downloaded(tab)
+  (before, after) = (csv.rows(first, ','), csv.rows(second, ','))
+  expect before.size == 42 and after[0] == before[0]
+  expect after.map(cells => cells[5]) == before.map(cells => cells[5])
+  expect second.lines()[23] == "23,22,120,,,3,"
+  expect after[24].map(cell => number(cell).round_to(3))
+    == [24.0, 23.0, 16.0, 15.567, 0.433, 4.0, 0.938]
+
+  toggle_row(tab, 23)
+  expect downloaded(tab) == first and tab.is_visible("The 41 rows")
+}
+
+test "a tick stays with its row when the table is sorted" with test_tabs {
+  tab = open_with_stray()
+  tab.click("Show the table")
+  for _ in 0..2 { tab.click("Fitting error") }
+  tab.click("Ignore row 23")
+  expect tab.texts(css(".total"))[0] == "3.366" and ticked_rows(tab) == ["23"]
+  lines = tab.texts(css("tbody tr")).filter(line => not line.is_empty())
+  expect lines[0] == "6 5 46 41.59 4.41 1 5.06" and lines[40] == "23 22 120 3"
+}
+
+test "a tick that would leave a piece too few points is refused, with the reason" with test_tabs {
+  tab = open_with(valley())
+  add_knot(tab, 3.0)
+  before = downloaded(tab)
+  for _ in 0..2 {
+    toggle_row(tab, 2)
+    expect not tab.is_checked("Ignore row 2") and tab.is_visible("The 41 rows")
+  }
+
+  reason = "Too few points before 3. A straight piece needs 2 with different x, even while a fold is withheld."
+  expect tab.texts(css(".notice")) == ["Refused. {reason}"]
+  expect tab.has_text(css(".toast"), reason)
+  expect knot_x(tab, "A") == 3.0 and downloaded(tab) == before
+  tab.click("Undo")
+  expect tab.count(css(".knot")) == 0
+}
+
+test "an untick is refused too, if the rows would then be too extreme to fit" with test_tabs {
+  tab = open_with(points_of([(0.0, 1e-70), (1.0, 1.0), (2.0, 0.0), (3.0, 0.0), (4.0, 0.0)]))
+  for row in [1, 2, 1] { toggle_row(tab, row) }
+  expect tab.is_checked("Ignore row 1") and tab.is_visible("The 5 rows, 2 ignored")
+  expect tab.has_text(css(".notice"), "too extreme to fit")
+}
+
+test "the table's columns all fit on a laptop" with test_tabs {
+  tab = open_with_stray()
+  tab.resize(1280, 800)
+  tab.click("Show the table")
+  expect not tab.overflows_horizontally(css(".rows"))
 }

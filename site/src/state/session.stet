@@ -3,6 +3,7 @@ import extra/undo
 import ../rules/fit { Refusal }
 import ../rules/model { Knot, KnotId, Model }
 import ../rules/score { as_shown, rounding_noise }
+import ../rules/split { deal }
 import ../text/numbers { figure }
 import ./examples { Example }
 import ./saves
@@ -25,6 +26,10 @@ pub live dragged = @workspace.dragged
 pub live dataset = @workspace.settled.dataset
 pub live story = @workspace.settled.story
 pub live shuffle = @workspace.settled.shuffle
+pub live ignored = @workspace.settled.ignored
+
+// The study has only those of these that aren't ignored.
+pub live all_rows = deal(@dataset.points, @shuffle)
 pub live selected_knot: Knot? = if @selected is some(id) { @study.model.knot(id) } else { none }
 pub live can_undo = @history.can_undo()
 pub live can_redo = @history.can_redo()
@@ -87,6 +92,18 @@ pub fn change(model: Model) -> ignorable Bool {
 
   record_step(before)
   true
+}
+
+// A drag that's under way ends first, so that undoing the tick doesn't move a knot.
+pub fn set_ignored(position: Int, is_ignored: Bool) {
+  end_drag()
+  before = copy @workspace.settled
+  @workspace = @workspace.ignoring(position, is_ignored) catch refused {
+    @refusal = refused
+    return
+  }
+
+  record_step(before)
 }
 
 // Makes a change one step to undo, and saves it.

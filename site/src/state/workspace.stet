@@ -29,6 +29,13 @@ pub fn Workspace.new(take setup: Setup) -> Workspace fails Refusal {
   Workspace { settled: setup, study, dragged: none }
 }
 
+// The same work, with the row at this position ignored or brought back.
+pub fn Workspace.ignoring(self, position: Int, is_ignored: Bool) -> Workspace fails Refusal {
+  var next = Setup { ..@settled, model: @study.model }
+  if is_ignored { next.ignored.add(position) } else { next.ignored.swap_remove(position) }
+  Workspace(next)
+}
+
 // This ends any drag, unless the model is refused.
 pub fn Workspace.change(edit self, model: Model) fails Refusal {
   claim if succeeds { identical(@study.model, model) and @dragged is none }
