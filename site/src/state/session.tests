@@ -1,6 +1,9 @@
 import random
 import test_tabs { css, open_tab }
-import ../helpers { add_knot, corner_at, hold, knot_x, open_with, point_at_x, shows_fit, valley }
+import ../helpers {
+  add_knot, card, corner_at, hold, knot_x, open_with, open_with_stray, point_at_x, shows_fit,
+  ticked_rows, toggle_row, valley,
+}
 
 with test_tabs
 
@@ -150,4 +153,82 @@ test "so does one whose knots share a letter, since each would be scored without
   tab.reload()
   expect tab.texts(css(".verdict")) == ["Useful", "Too close to call"]
   expect tab.is_visible("Split no. 1")
+}
+
+test "each tick or untick is one step to undo, and ticks outlast a reload" {
+  tab = open_with_stray()
+  for row in [23, 31] { toggle_row(tab, row) }
+  expect tab.is_visible("The 41 rows, 2 ignored")
+  expect card(tab)[1..] == ["Without it 9.292", "With it 3.401"]
+  tab.click("Undo")
+  expect ticked_rows(tab) == ["23"] and tab.texts(css(".total"))[0] == "3.366"
+  tab.click("Redo")
+  tab.reload()
+  expect ticked_rows(tab) == ["23", "31"] and tab.texts(css(".total"))[0] == "3.401"
+  expect ticked_rows(open_tab("/")) == ["23", "31"]
+
+  // The box still has the focus.
+  toggle_row(tab, 23)
+  expect ticked_rows(tab) == ["31"]
+  tab.press("ctrl+z")
+  expect ticked_rows(tab) == ["23", "31"] and tab.is_disabled("Undo")
+}
+
+test "a reshuffle deals to an ignored row too, which stays ignored" {
+  tab = open_with_stray()
+  toggle_row(tab, 23)
+  tab.click("Reshuffle")
+  expect tab.is_visible("Split no. 2") and tab.texts(css("tbody tr")).has("23 22 120 1")
+  expect ticked_rows(tab) == ["23"] and card(tab)[1..] == ["Without it 9.201", "With it 3.246"]
+  toggle_row(tab, 23)
+  expect card(tab) == ["Not earned", "Without it 17.65", "With it 17.68"]
+}
+
+test "editing the current data gives every row, and accepting it clears the ticks" {
+  tab = open_with_stray()
+  toggle_row(tab, 23)
+  for button in ["Paste data", "Edit the current data"] { tab.click(button) }
+  expect tab.has_text(css(".findings"), "41 rows") and tab.is_checked("Keep the knots")
+  tab.click("Use this data")
+  expect ticked_rows(tab) == [] and tab.texts(css(".total"))[0] == "17.5"
+  tab.click("Undo")
+  expect ticked_rows(tab) == ["23"] and tab.texts(css(".total"))[0] == "3.366"
+}
+
+test "an example opens with no row ignored, even if it's the one on show" {
+  tab = open_tab("/")
+  toggle_row(tab, 3)
+  expect tab.is_visible("The 100 rows, 1 ignored")
+  for button in ["Examples", "Sign-ups that stalled"] { tab.click(button) }
+  expect tab.is_visible("The 100 rows") and ticked_rows(tab) == []
+}
+
+test "a tick keeps the shape, the knots and the selection, and so does undoing one made in a drag" {
+  tab = open_with_stray()
+  tab.resize(1280, 2000)  // So that the chart and the table are both in view.
+  tab.click("Quadratic")
+  add_knot(tab, 30.0)
+  toggle_row(tab, 23)
+  expect tab.texts(css(".knot .place")) == ["20", "30"]
+  expect tab.texts(css(".selected h3, [aria-label^=Shape] [aria-pressed=true]"))
+    == ["Quadratic", "Knot B"]
+
+  hold(tab, 20.0, 15.0)
+  tab.press_in("Ignore row 5", "space")
+  point_at_x(tab, 10.0)
+  tab.pointer_up()
+  expect knot_x(tab, "A") == 15.0 and ticked_rows(tab) == ["5", "23"]
+  tab.click("Undo")
+  expect knot_x(tab, "A") == 15.0 and ticked_rows(tab) == ["23"]
+  tab.click("Undo")
+  expect knot_x(tab, "A") == 20.0 and ticked_rows(tab) == ["23"]
+}
+
+test "work that was saved before rows could be ignored opens with no ticks" {
+  tab = open_tab("/")
+  saved = `{"dataset":{"x_name":"x","y_name":"y","points":[{"x":0,"y":0},{"x":1,"y":3},`
+    + `{"x":2,"y":12}]},"model":{"shape":"straight","knots":[]},"shuffle":2,"story":""}`
+  tab.store(:session, "tab-setup", saved)
+  tab.reload()
+  expect tab.is_visible("The 3 rows") and tab.is_visible("Split no. 2") and ticked_rows(tab) == []
 }
