@@ -13,6 +13,7 @@
 .y-axis text { stroke: var(--card); stroke-width: 6; paint-order: stroke; }
 
 .dots { stroke: var(--dot); stroke-width: var(--dot-size); opacity: 0.6; }
+.hollow-dot { fill: none; stroke: var(--dot); stroke-width: 1.5; pointer-events: none; }
 .trend { stroke: var(--chart-1); stroke-width: 3; }
 .trend.faded { opacity: 0.25; }
 .ghost-line { stroke: var(--foreground); stroke-width: 1.5; stroke-dasharray: 5 5; opacity: 0.55; }

@@ -1,4 +1,4 @@
-import ../rules/curve { Curve }
+import ../rules/curve { Curve, Point }
 import ../rules/fit { fit }
 import ../state/spotlight
 import ../rules/model { Stretch }
@@ -11,17 +11,20 @@ import ./knot_handle { KnotHandle }
 import ./plane { Plane }
 import ./scale { Scale, covering }
 
-fn line_without_selected() -> Curve? {
+fn line_without_selected(points: [Point]) -> Curve? {
   knot = try session.selected_knot
-  fit(session.dataset.points, session.study.model.without(knot.id)) catch _ { return none }
+  fit(points, session.study.model.without(knot.id)) catch _ { return none }
 }
 
 pub view TrendPlot(x: Scale, width: F64) {
   live height = if width < 520.0 { 280.0 } else { 330.0 }
-  live points = session.dataset.points
-  live plane = Plane { x, y: covering(@points.map(point => point.y), 0.08, @height - 24.0, 6.0) }
+  live points = session.study.rows.map(row => row.point)
+
+  // The axes cover the ignored rows too, so that a tick doesn't move them.
+  live ys = session.dataset.points.map(point => point.y)
+  live plane = Plane { x, y: covering(@ys, 0.08, @height - 24.0, 6.0) }
   live dots = @plane.dots(@points)
-  live ghost = line_without_selected()
+  live ghost = line_without_selected(@points)
 
   // If a handle changed its place in the document as it passed another, it would lose the pointer.
   live scores = luck.scores.sorted_by(score => score.knot.id)
@@ -59,6 +62,7 @@ pub view TrendPlot(x: Scale, width: F64) {
       // An inner svg cuts the lines off at the axis.
       <svg height={@plane.y.start}>
         <path class="dots" d={@dots}/>
+        <HollowDots plane={@plane}/>
         if @ghost is some(curve) { <path class="ghost-line" d={@plane.trace(curve)}/> }
         <path
           class="trend"
@@ -78,6 +82,13 @@ pub view TrendPlot(x: Scale, width: F64) {
       }
     </div>
   </figure>
+}
+
+view HollowDots(plane: Plane) {
+  for position in session.ignored.keys() {
+    point = session.dataset.points.get(position) else continue
+    <circle class="hollow-dot" r="4" cx={plane.x.pixel(point.x)} cy={plane.y.pixel(point.y)}/>
+  }
 }
 
 view RefusedPiece(stretch: Stretch, plane: Plane) {

@@ -14,7 +14,7 @@ pub fn toggle(number: Fold) {
   @chosen = if @chosen == number { none } else { number }
 }
 
-// Given a point for each row, this returns those of the fold that's picked out.
+// Given a point for each of the study's rows, this returns those of the fold that's picked out.
 pub fn in_fold(points: [Point]) -> List<Point> {
   var found = List<Point>()
   for i, row in session.study.rows {
