@@ -93,9 +93,10 @@ pub fn shows_fit(tab: BrowserTab, path: Str, points: [Point], model: Model) -> B
 
 pub fn corner_at(x: F64) -> Model { Model { shape: :straight, knots: [Knot { id: 0, x }] } }
 
-// The textbook's withheld error for each row, on the split that the page starts with.
-pub fn withheld_errors(points: [Point], model: Model, shuffle: Int = 1) -> List<F64> {
-  rows = deal(points, shuffle)
+// The textbook's withheld error for each row that isn't ignored, on the split that the page starts with.
+pub fn withheld_errors(points: [Point], model: Model, shuffle: Int = 1, ignored: [Int] = []) -> List<F64> {
+  dealt = deal(points, shuffle)
+  rows = List.filled_by(dealt.size, i => i).filter(i => not ignored.has(i)).map(i => dealt[i])
   rows.map(row => {
     others = rows.filter(other => other.fold != row.fold).map(other => other.point)
     row.point.y - predict(others, model, row.point.x)

@@ -2,7 +2,7 @@ import random
 import test_tabs { BrowserTab, becomes_true, css, wait }
 import ../helpers {
   add_knot, corner_at, drawn, hold, knot_x, luck_count, move_knot, noisy_valley, number, open_with,
-  test_luck, typical, valley, withheld_errors, y_axis,
+  open_with_stray, test_luck, toggle_row, typical, valley, with_stray, withheld_errors, y_axis,
 }
 import ../rules/model { Model }
 import ../state/setup { Setup }
@@ -25,6 +25,29 @@ test "the plot has the textbook's withheld error at each place, on the current s
     errors = withheld_errors(noisy_valley(), corner_at(profile[i].x.round_to(1)), shuffle: 2)
     expect profile[i].y.is_near(typical(errors), 0.02)
   }
+}
+
+test "the plot follows a tick, and has the textbook's withheld error on the other rows" {
+  tab = open_with_stray()
+  wait(1s)
+  expect tab.texts(css(".level")) == ["17.32 without it"]
+  toggle_row(tab, 23)
+  wait(1s)
+  expect tab.texts(css(".level")) == ["9.166 without it"]
+
+  profile = drawn(tab, "#survey", ".profile")
+  expect profile.size > 100
+  for i in 0..profile.size by 20 {
+    errors = withheld_errors(with_stray(), corner_at(profile[i].x.round_to(1)), ignored: [22])
+    expect profile[i].y.is_near(typical(errors), 0.02)
+  }
+}
+
+test "a far-off x that's ignored doesn't spread out the places that are tried" {
+  tab = open_with(valley() + [Point { x: 2500.0, y: 0.0 }])
+  toggle_row(tab, 42)
+  wait(1s)
+  expect drawn(tab, "#survey", ".profile").size > 100 and tab.is_visible("Add one at 20")
 }
 
 test "a knot can be added at the lowest place, or moved there" {

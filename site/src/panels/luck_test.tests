@@ -1,7 +1,7 @@
 import test_tabs { BrowserTab, css, open_tab, wait }
 import ../helpers {
   add_knot, hold, luck_button, luck_count, luck_notes, move_knot, noisy_valley, open_with,
-  test_luck, valley,
+  open_with_stray, test_luck, toggle_row, valley,
 }
 import ../rules/curve { Point }
 
@@ -126,4 +126,31 @@ test "the first example keeps its verdicts, and testing is no step to undo" {
   expect 30 <= test_luck(tab, "B") <= 70 and has_streak(tab, "B", "0.35")
   expect tab.texts(css(".verdict")) == ["Useful", "Too close to call"]
   expect tab.is_disabled("Undo") and tab.is_disabled("Redo")
+}
+
+// The card, the totals, the map and all four forms of the formula.
+fn results(tab: BrowserTab) -> List<Text> {
+  var found = tab.texts(css(".knot-card, .total, .level, .luck-level, .lowest, .piecewise"))
+  found.push(tab.attribute(css(".profile"), "d") else panic("there's no map"))
+  for language in ["Spreadsheet", "Python", "R"] {
+    tab.click(language)
+    found.append(tab.texts(css(".formula [role=tabpanel]")))
+  }
+
+  found
+}
+
+test "an ignored row's y has no effect on the card, the count, the map or the formula" {
+  set_time_limit(120s)
+  var shown = List<List<Text>>()
+  for y in [120.0, 1e30] {
+    tab = open_with_stray(y)
+    toggle_row(tab, 23)
+    expect test_luck(tab, "A") <= 2 and has_streak(tab, "A", "0.80")
+    expect shows_verdict(tab, "Useful", "useful") and tab.count(css(".luck-level")) == 1
+    shown.push(results(tab))
+    tab.close()
+  }
+
+  expect shown[0].size == 11 and shown[1] == shown[0]
 }

@@ -42,7 +42,7 @@ pub fn stop() { @asked = none }
 fn is_current(question: Question) -> Bool { question.is_about(session.study, session.shuffle) }
 
 task drop_outdated {
-  restart on session.study.model, session.dataset, session.shuffle
+  restart on session.study.model, session.dataset, session.ignored, session.shuffle
 
   claim leaves_study_alone()
 

@@ -1,6 +1,8 @@
 // How long a result or a running test lasts.
 import test_tabs { BrowserTab, becomes_true, css, wait }
-import ../helpers { knot_x, luck_button, luck_count, move_knot, noisy_valley, open_with, test_luck }
+import ../helpers {
+  knot_x, luck_button, luck_count, move_knot, noisy_valley, open_with, test_luck, toggle_row,
+}
 import ../rules/curve { Point }
 
 with test_tabs
@@ -33,7 +35,16 @@ fn start_test(tab: BrowserTab, letter: Str) {
 
 fn is_running(tab: BrowserTab) -> Bool { tab.count(css(".luck progress")) > 0 }
 
-type Upset = new_data | split | shape | own_joint | move_other | remove_other | add_other | undo
+type Upset =
+  | new_data
+  | split
+  | shape
+  | own_joint
+  | move_other
+  | remove_other
+  | add_other
+  | undo
+  | ignore_row
 
 fn upset_a(tab: BrowserTab, upset: Upset) {
   match upset {
@@ -50,6 +61,7 @@ fn upset_a(tab: BrowserTab, upset: Upset) {
     :remove_other => tab.click("Remove B")
     :add_other => add_offered_knot(tab)
     :undo => tab.click("Undo")
+    :ignore_row => toggle_row(tab, 4)
   }
 }
 

@@ -6,7 +6,6 @@ import ../rules/probe { Probe, probe_for }
 import ../rules/round { cross_validate }
 import ../rules/score { as_shown }
 import ../text/numbers { round_values }
-import ./knots
 import ./session
 
 // Scoring about this many rows between frames keeps the page responsive on large data.
@@ -50,21 +49,26 @@ fn runs_along(trial: Probe, take places: List<F64>) -> List<List<Point>> {
   runs.filter(run => not run.is_empty())
 }
 
+// Round xs, evenly spaced from the first row to the last.
+fn even_places() -> List<F64> {
+  xs = session.study.rows.map(row => row.point.x)
+  round_values(xs.min() else 0.0, xs.max() else 0.0, if xs.size <= 1000 { 200.0 } else { 80.0 })
+}
+
 // Up to 200 of the rows' own xs, from left to right.
 fn places_on_rows() -> List<F64> {
-  var xs = session.dataset.points.map(point => point.x).sorted()
+  var xs = session.study.rows.map(row => row.point.x).sorted()
   xs.dedup()
   xs.chunks(xs.size.ceil_div(200)).list().map(neighbors => neighbors[0])
 }
 
 task try_each_place {
-  restart on @probe, session.dataset, session.shuffle
+  restart on @probe, session.dataset, session.ignored, session.shuffle
 
   @found = none
   trial = @probe else return
   error_without = error_of(trial.others) else return
-  most_places = if session.study.rows.size <= 1000 { 200.0 } else { 80.0 }
-  var runs = await runs_along(trial, round_values(knots.least_x, knots.most_x, most_places))
+  var runs = await runs_along(trial, even_places())
 
   // Where the rows crowd together, all the room may lie between two of those places.
   if runs.is_empty() { runs = await runs_along(trial, places_on_rows()) }
