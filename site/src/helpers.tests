@@ -93,8 +93,14 @@ pub fn shows_fit(tab: BrowserTab, path: Str, points: [Point], model: Model) -> B
 
 pub fn corner_at(x: F64) -> Model { Model { shape: :straight, knots: [Knot { id: 0, x }] } }
 
-// The textbook's withheld error for each row that isn't ignored, on the split that the page starts with.
-pub fn withheld_errors(points: [Point], model: Model, shuffle: Int = 1, ignored: [Int] = []) -> List<F64> {
+// The textbook's withheld error for each row that isn't ignored, on the split that the page starts
+// with.
+pub fn withheld_errors(
+  points: [Point],
+  model: Model,
+  shuffle: Int = 1,
+  ignored: [Int] = [],
+) -> List<F64> {
   dealt = deal(points, shuffle)
   rows = List.filled_by(dealt.size, i => i).filter(i => not ignored.has(i)).map(i => dealt[i])
   rows.map(row => {
@@ -135,9 +141,7 @@ pub fn ticked_rows(tab: BrowserTab) -> List<Text> {
 }
 
 // The only knot's verdict, and the withheld errors without it and with it.
-pub fn card(tab: BrowserTab) -> List<Text> {
-  tab.texts(css(".verdict, .comparison > div"))[..3]
-}
+pub fn card(tab: BrowserTab) -> List<Text> { tab.texts(css(".verdict, .comparison > div"))[..3] }
 
 pub fn luck_button(letter: Str) -> Text { css("[aria-label='Luck at {letter}'] button") }
 

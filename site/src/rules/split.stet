@@ -44,6 +44,11 @@ fn draw_folds(xs: [F64], seed: Int) -> List<Fold> {
 
 // The rows that are fitted and withheld, which are all but those at the ignored positions.
 pub fn in_use(rows: [Row], ignored: Set<Int>) -> List<Row> {
+  claim identical(
+    result,
+    range_list(0, rows.size).filter(i => not ignored.has(i)).map(i => rows[i]),
+  )
+
   var used = List<Row>()
   for i, row in rows {
     if not ignored.has(i) { used.push(row) }

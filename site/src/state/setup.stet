@@ -1,7 +1,7 @@
 import json { Json }
 import ../rules/fit { Refusal }
 import ../rules/model { Model }
-import ../rules/split { Row, deal, in_use }
+import ../rules/split { Row, deal, in_use, split_ignores_ys }
 import ../rules/study { Study }
 import ../text/reading { Dataset }
 
@@ -25,6 +25,23 @@ pub fn Setup.is_example(self) -> Bool { not @story.is_empty() }
 pub fn Setup.rows(self) -> List<Row> { deal(@dataset.points, @shuffle) }
 
 pub fn Setup.study(self) -> Study fails Refusal { Study(in_use(@rows(), @ignored), @model) }
+
+// Whatever ys the ignored rows have, the study is the same: its rows, lines, errors and verdicts.
+pub proof fn ignored_ys_have_no_effect(setup: Setup, other: Setup) {
+  spec (points, others) = (setup.dataset.points, other.dataset.points)
+
+  require identical(other, Setup { ..setup, dataset: other.dataset })
+  require identical(points.map(point => point.x), others.map(point => point.x))
+  require every i, point in points { setup.ignored.has(i) or identical(point, others[i]) }
+
+  claim identical(in_use(setup.rows(), setup.ignored), in_use(other.rows(), other.ignored))
+  claim if setup.study() returns study and other.study() returns same { identical(same, study) }
+
+  proof split_ignores_ys(points, others, setup.shuffle)
+  prove every i in 0..points.size {
+    setup.ignored.has(i) or identical(setup.rows()[i], other.rows()[i])
+  }
+}
 
 pub fn Setup.refusal(self) -> Refusal? {
   _ = @study() catch refused { return refused }

@@ -31,6 +31,25 @@ pub fn Workspace.new(take setup: Setup) -> Workspace fails Refusal {
 
 // The same work, with the row at this position ignored or brought back.
 pub fn Workspace.ignoring(self, position: Int, is_ignored: Bool) -> Workspace fails Refusal {
+  // No row changes its fold, and the knots and the shape stay as they are.
+  claim if succeeds {
+    identical(result.settled.rows(), @settled.rows())
+      and identical(result.study.model, @study.model)
+  }
+
+  // That row's tick is all that changes.
+  claim if succeeds {
+    identical(result.settled, Setup {
+      ..@settled,
+      model: @study.model,
+      ignored: result.settled.ignored,
+    })
+      and result.settled.ignored.has(position) == is_ignored
+      and every other: Int {
+        other == position or result.settled.ignored.has(other) == @settled.ignored.has(other)
+      }
+  }
+
   var next = Setup { ..@settled, model: @study.model }
   if is_ignored { next.ignored.add(position) } else { next.ignored.swap_remove(position) }
   Workspace(next)
