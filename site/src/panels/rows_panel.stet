@@ -81,7 +81,7 @@ pub view RowsPanel() {
 view RowsTable() {
   live columns = [
     data_table.column("ignore", "Ignore", sortable: false, width: 56, has_data: false),
-    data_table.column("row", "Row", width: 72),
+    data_table.column("row", "Row", width: 80),
     data_table.column("x", session.dataset.x_name),
     data_table.column("y", session.dataset.y_name),
     data_table.column("fitted", "Fitted"),
