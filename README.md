@@ -26,27 +26,31 @@ earned. It has no server. It's written in Stet, whose pages are experimental.
 
 ## The rules, and what's proved
 
-The line and the verdicts on the page come from a `Study` (site/src/rules), which is held with any
-drag in a `Workspace` (site/src/state). A test against luck leaves a `Luck`, which may then lower a
-verdict. A study has only the rows that aren't ignored, so those are the rows that its rules are
-about. The claims are proved for calls that return.
+A *study* is a line that's been fitted and scored on the rows that aren't ignored, so those are the
+rows that the rules are about. A *workspace* holds one study, with its data, its split and any drag.
+A test against luck is kept apart from both, and may then lower a verdict.
 
 | Rule | Proved | Only tested |
 |-|-|-|
 | Every row is withheld exactly once in a round. | Each row is in one of five folds and gets one error, from the line fitted to the other four. The withheld error is the root mean square of all those errors. The ys have no effect on the split. | The folds are even and spread along the line, and rows that share an x are dealt at random. |
-| The split stays fixed during a drag. | No change to a workspace alters a row or its fold, and a new workspace has no drag. A drag moves its knot and no other. The functions that grab, move, drop and put back a knot never make a new one. Only opening the page, new data, Reshuffle, Undo, Redo and ticking or unticking a row do. | The pointer's events call just those functions, and nothing swaps in a workspace that was made earlier. |
-| A knot is useful only if it lowers the withheld error. | "With it" is this study's withheld error, and "Without it" is the one on the same split with just that knot gone. "Useful" and "Too close to call" both mean that the first is strictly lower. "It raises" means that it's higher, and "doesn't change" that they differ by no more than rounding, or that the rows were found to lie on the line without it. Such a knot is always "Not earned", doesn't change the error and helps no fold. A fold counts as helped only if its own error is lower. | Telling "Useful" from "Too close to call", how much counts as rounding, finding that the rows lie on a line, and that real bends and helped folds get their credit. |
-| Pieces with too few points are refused. | In a study, each piece has at least 2, 3 or 4 different xs, as it's straight, quadratic or cubic, whichever fold is withheld. A fit or a round that gives that refusal names a piece that's really short. A refused change leaves the workspace as it was. | A study whose pieces all have enough points is accepted. |
+| The split stays fixed during a drag. | A workspace's rows and folds never change, and a new workspace has no drag. A drag moves its knot and no other. Grabbing, moving, dropping or putting back a knot never makes a workspace. Only the code for opening the page, new data, Reshuffle, Undo, Redo and Ignore does. | Each button and pointer event runs the right code, and nothing swaps in a workspace that was made earlier. |
+| A knot is useful only if it lowers the withheld error. | "With it" is this study's withheld error, and "Without it" is the one on the same split with just that knot gone. "Useful" and "Too close to call" both mean that the first is strictly lower. "It raises" means that it's higher. "It doesn't change" means that they differ by no more than rounding, or that the rows were found to lie on the line without the knot. In that last case it's "Not earned" and helps no fold, whatever the two errors are. A fold counts as helped only if its own error is lower. | Telling "Useful" from "Too close to call", how much counts as rounding, finding that the rows lie on a line, and that real bends and helped folds get their credit. |
+| Pieces with too few points are refused. | In a study, each piece has at least 2, 3 or 4 different xs, as it's straight, quadratic or cubic, whichever fold is withheld. When a fit is refused for too few points, the piece that it names is really short. A refused change to the knots or the shape leaves the workspace as it was. | Pieces that have enough points are accepted. A refused tick or paste leaves the work as it was. |
 | Each row is in exactly one piece. | A study's knots run strictly from left to right, and each row is in one piece. Its line, and each fold's, changes pieces at those knots, and predicts a row by the piece that it's in. | The pieces meet, are smooth where they should be, and have the least squared error. |
-| A count comes from all 99 series, made for the present study. | A result has one best gain from each of 99 series, which were made from the rows, the split's number and the line without the knot that it was asked about. A knot gets a count just when it has a result whose data, split, shape, joint and other knots are the present ones, and it's counted over all of that result's gains. | The streak, the made-up noise, the places, working out a gain and picking the best, and the map's level. Also that the page asks about the study that it shows, stops a test, and throws an outdated result away for good. |
-| The test can only turn "Useful" into "Too close to call". | Applying a count to a score changes nothing else, and does that just at a count of 5 or more. Starting, running and dropping a test never make a workspace, refit the study or record a step to undo. | The card and all three plots show that verdict. |
-| An ignored row's y has no effect. | A workspace's study has just the rows that aren't ignored, in order, each with the fold that it got when all were dealt. Two setups that differ only in ignored rows' ys give a study the same rows, and if both are accepted, the same lines, errors and verdicts. | That the map, the dashed line, the test against luck and the formula are made from that study alone, and are brought up to date after a tick. |
-| Ignoring a row changes no fold, knot or shape. | The workspace that an accepted tick or untick makes has the same data, folds, knots and shape. That row is ignored or not as was asked, and no other row's tick changes. | That a checkbox asks about its own row, and is accepted when the other rows can be fitted. Also the table, the download, the hollow dots, and undoing, saving and clearing ticks. |
+| A count comes from all 99 series, made for the present study. | A result has one gain from each of 99 series, all made for the same rows, split, shape, joint and other knots. A knot has a count just when it has a result for the present ones, and the count takes in all 99 gains. | How the series are made: that they differ, follow the line without the knot and have the right noise and streak. The places that are tried, each series' best gain, and the map's level. Also that the page asks about the study that it shows, stops a test, and throws an outdated result away for good. |
+| The test can only turn "Useful" into "Too close to call". | It does that just at a count of 5 or more, and changes no other verdict and no figure. Starting, running and dropping a test never make a workspace, refit the study or record a step to undo. | The card and all three plots show that verdict. |
+| An ignored row's y has no effect. | A workspace's study has just the rows that aren't ignored, in order, each with the fold that it got when all were dealt. Changing an ignored y leaves those rows the same, and an accepted study's lines, errors and verdicts too. | That the map, the dashed line, the test against luck and the formula are made from that study alone, and are brought up to date after a tick. |
+| Ignoring a row changes no fold, knot or shape. | After an accepted tick or untick, the data, folds, knots and shape are the same. That row is ignored or not as was asked, and no other row's tick changes. | That a checkbox asks about its own row, and is accepted when the other rows can be fitted. Also the table, the download, the hollow dots, and undoing, saving and clearing ticks. |
 
 **Where the proofs stop.** They say which rows and knots each line was fitted to, and nothing of the
-arithmetic that fits it. No claim covers what a view draws, so a card's wording, its percentage and
-the rounding of its figures are only tested. The claims on the drag's functions assume that pages run
-as Stet's experimental model says.
+arithmetic that fits it. They're about the study's own numbers, and not how the page shows them. So
+the cards, the charts, the table, the download and the formula are only tested, and so is showing an
+error as 0 when it counts as rounding. The proofs don't rule out a panic or a hang, and those about
+drags and running tests assume that pages run as Stet's experimental model says.
+
+**One far-off x can spoil what isn't proved.** A mistyped year is enough to make the formula and the
+table wrong, and a missing timestamp the fit itself. Ignoring that row avoids it. REVIEWS.md has the
+cases.
 
 **Checked at run time.** Indexes and `require` lines are guarded where they aren't proved. Undo, Redo
 and Escape fit an earlier line again, and would panic if it were now refused.
@@ -60,10 +64,11 @@ and Escape fit an earlier line again, and would panic if it were now refused.
 - test/spreadsheet_paste.mjs pastes text with a picture, as a spreadsheet copies it, into the built
   site in Chromium. test/luck_at_the_limit.mjs starts and stops a test against luck there, on 25,000
   rows, and test/ignore_at_the_limit.mjs ignores the last of as many. No other browser is tried.
-- Reading pasted text, the limits, undo and saving have their own tests. All that's proved of them is
-  that text within the limit gives at most 25,000 rows, and that each row is the only two cells of
-  some line, read with one mark, which is the picked one if there is one. Splitting lines into cells,
-  reading a number, the guess, the warning and that no good line is left out are only tested.
+- The limits, undo and saving have their own tests.
+- So does reading pasted text, of which two things are proved. Text within the limit gives at most
+  25,000 rows. And each row comes from a line of just two cells, read with one decimal mark for the
+  whole text, which is yours if you picked one. Splitting lines into cells, reading a number, the
+  guess, the warning and that each good line gives exactly one row are only tested.
 
 ## Ignoring a row
 
