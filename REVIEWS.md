@@ -76,3 +76,76 @@ These follow from the rules in README.md, but could hurt a user.
 - 25,000 rows in 2.95 MB, which were ticked, sorted and reloaded with nothing lost, and 2.9 MB of
   tabs, digits or quotes. A key in the dialog takes 0.6 s on 25,000 short rows. One took 20 s on the
   2.95 MB, whose numbers had 55 decimals.
+
+## 2027-01-08, second review, of 9881911
+
+I tried the built site in Chromium, where the first review didn't. There are two more bugs, and
+neither needs a far-off x. v(i) is the same valley as above. The code hasn't changed since that
+review, so its three bugs are still open.
+
+### Bugs, worst first
+
+**4. On a steep trend, the Math formula loses a bend that the page calls useful.**
+
+- Input: paste x = 3600i and y = 3600i + v(i) / 100, as for a clock that's read every hour and drifts
+  one way and then the other. So it starts `0, 0.46` and `3600, 3600.51`. Keep Straight, and put a
+  knot at 72000. It's "Useful" by 63.4%, and luck does as well in 0 of 99.
+- Right: a formula with that bend, since SPEC.md asks for the fitted line's. The spreadsheet and
+  Python forms have it: 0.5147 + 0.999994539x, and then 72000.1216 + 1.000002748(x − 72000).
+- Seen: Math shows and copies `y = 1x for x < 72000` and `y = 72000 + 1(x − 72000) for x ≥ 72000`.
+  Both are y = x. That misses the rows by 0.294, where the page's fitting error is 0.03251, and the
+  line with no knot at all has 0.09334. The card says "The slope here is 1." of this sharp knot.
+  Neither the page nor README.md says that Math is rounded.
+
+**5. A first row of numbers is taken for the axes' names, and is lost with no warning.**
+
+- Input: `,05;,91`, `,10;,82`, `,15;,77`, `,20;,64`, `,25;,60` and `,30;,52`, one to a line. These are
+  decimal commas with no zero in front. Tabs in place of the semicolons do the same.
+- Right: 6 rows, with x from 0.05 to 0.3 and a slope of −1.5657. The page gives that if a line of
+  names comes first, and it keeps a first row of `.05` and `.91`. README.md says that each good line
+  gives one row, and that any other is reported.
+- Seen: "5 rows: ,05 from 0.1 to 0.3, ,91 from 0.52 to 0.82", and no line is reported, even after
+  picking Comma. The download has five rows, and the slope is −1.54.
+- A first row of `–5` and `–3`, with en dashes, or of `(5)` and `(3)`, also becomes the names. Those
+  should be read or reported.
+
+Bug 2 doesn't need a far-off x either. With x = 1980 + i, y = 100 × 1.5ⁱ rounded, Cubic and knots at
+1990, 2000 and 2010, the first ten rows have Fitted 0 and Fitting error 0. The download has 7,257 and
+−7,157 for the first.
+
+### For the owner to decide
+
+These break no rule that's written down, but could hurt a user.
+
+- **Should one line be able to turn the decimal mark?** Paste x = i and y = v(i) + 0.125 with tabs, and
+  `34,1` typed as the tenth y. Comma now reads one more line, so the other 40 ys are 1,000 times too
+  large. The summary says "y from 34.1 to 51,125", and that commas are decimal marks. Nothing warns
+  that the points were taken for thousands.
+- **Should the page point out repeated rows?** A withheld row's copy is still fitted, so noise earns
+  knots. I drew 40 series of 30 rows with no bend, and put a knot at the map's best place. It was
+  "Useful" in 5, in 26 with each table pasted twice, and in 38 with four copies. The test against luck
+  cut those to 3, 1 and 0.
+- **Should the map look where the rows are?** Take doses of x = 0.001 × 10^(0.15i), to three digits, and
+  y = v(i). The map offers a knot at 5, which is "Too close to call" at 4.5%, and then says "No better
+  place found". Typing 0.1 gives "Useful", by 42.9%. Half of the rows are below 1.
+- **Should small steps push replaced data out of Undo?** It keeps 200 steps, which README.md doesn't
+  say, and each arrow key is one. After a second paste and 205 of those, the first data is gone.
+- **Should an older tab replace newer pasted data?** Paste in one tab, paste other data in a second,
+  and close the second. Any change in the first, even an Undo, then replaces the newer data for good.
+  README.md says both that the latest change wins and that "the latest pasted data" is kept.
+- **Should a knot's field take a number as the chart writes it?** With x = 1000i, typing `20,500` and
+  Enter leaves the knot where it was. So does `20500,5`, though `20,500.5` moves it.
+
+### What I tried that held
+
+- The test against luck, on 60 drawn studies, against a separate version of its ticket's steps that
+  shared only the coins and the folds. Every count, streak and level was the same. They had all three
+  shapes, both joints, a second knot, two splits, an ignored row, and tied, unsorted and timestamp
+  xs. The map's Move button never raised the withheld error.
+- Two tabs that tested, changed and reloaded at the same time each kept their own work. When the
+  browser's storage is full, the page says that it couldn't save.
+- Dropped files: with a byte order mark, in Latin-1 and UTF-16, empty, a folder, the same one twice,
+  and the page's own download. Eight odd pairs of names came through "Edit the current data".
+- Taps and a two-finger drag at a phone's size, double clicks, sorting negative numbers, ticking by
+  the space bar, and timestamps in nanoseconds. Those in milliseconds fit well, but the table cuts
+  them short, as "1,700,000,00…".
