@@ -1,4 +1,5 @@
 // These read the charts as a person does, by the labels on their axes.
+import csv
 import test_tabs { BrowserTab, css, open_tab, wait }
 import ./chart/scale { Scale }
 import ./rules/curve { Point }
@@ -55,6 +56,12 @@ pub fn with_stray(y: F64 = 120.0) -> List<Point> {
 // The xs run from 0 to 39, and then there's one at 100,000.
 pub fn with_far_off_x(trend: fn(F64) -> F64) -> List<Point> {
   (List.filled_by(40, x => F64(x)) + [1e5]).map(x => Point { x, y: trend(x) })
+}
+
+// The noisy valley, read at timestamps that are `step` apart, after a row whose timestamp is missing.
+pub fn with_missing_timestamp(step: F64) -> List<Point> {
+  [Point { x: 0.0, y: 30.0 }]
+    + noisy_valley().map(point => Point { x: 1.7e9 + point.x * step, y: point.y })
 }
 
 pub fn open_with(points: [Point]) -> BrowserTab {
@@ -139,6 +146,15 @@ pub fn ticked_rows(tab: BrowserTab) -> List<Text> {
   if tab.is_visible("Show the table") { tab.click("Show the table") }
   tab.texts(css(".rows tr:has(input:checked)")).map(line => Text(line.cut(' ').0))
 }
+
+pub fn downloaded(tab: BrowserTab) -> Text {
+  tab.click("Download CSV")
+  files = tab.downloads()
+  files[files.size - 1].text()
+}
+
+// The fitted value that the download has for a row, counting from 1.
+pub fn fitted(tab: BrowserTab, row: Int) -> F64 { number(csv.rows(downloaded(tab), ',')[row][3]) }
 
 // The only knot's verdict, and the withheld errors without it and with it.
 pub fn card(tab: BrowserTab) -> List<Text> { tab.texts(css(".verdict, .comparison > div"))[..3] }

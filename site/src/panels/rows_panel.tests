@@ -1,6 +1,6 @@
-import test_tabs { BrowserTab, css }
+import test_tabs { css }
 import ../helpers {
-  add_knot, card, knot_x, number, open_with, open_with_stray, ticked_rows, toggle_row, valley,
+  add_knot, card, downloaded, knot_x, number, open_with, open_with_stray, ticked_rows, toggle_row, valley,
 }
 import ../rules/reference { points_of }
 import ../rules/split { deal }
@@ -40,12 +40,6 @@ test "ignoring a stray row refits the line, and shows the bend that it hid" with
   expect tab.is_checked("Ignore row 23") and tab.is_focused("Ignore row 23")
   lines = tab.texts(css("tbody tr"))
   expect lines.has("23 22 120 3") and lines.has("24 23 16 15.57 0.43 4 0.94")
-}
-
-fn downloaded(tab: BrowserTab) -> Text {
-  tab.click("Download CSV")
-  files = tab.downloads()
-  files[files.size - 1].text()
 }
 
 test "the download keeps an ignored row and every fold, and unticking undoes it all"

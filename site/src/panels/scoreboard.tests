@@ -1,7 +1,8 @@
 import test_tabs { BrowserTab, becomes_true, css, open_tab, wait }
 import ../helpers {
-  add_knot, corner_at, drawn, fitting_errors, hold, knot_x, move_knot, noisy_valley, open_with,
-  shows_fit, typical, valley, with_far_off_x, withheld_errors,
+  add_knot, corner_at, drawn, fitted, fitting_errors, hold, knot_x, move_knot, noisy_valley,
+  open_with, shows_fit, toggle_row, typical, valley, with_far_off_x, with_missing_timestamp,
+  withheld_errors,
 }
 import ../rules/model { Knot, Model }
 import ../rules/split { deal }
@@ -148,4 +149,16 @@ test "a real bend is still useful beside that far-off x" {
   move_knot(tab, "A", 20.0)
   expect tab.texts(css(".verdict, .comparison > div"))[..3]
     == ["Useful", "Without it 24,250", "With it 0"]
+}
+
+test "a missing timestamp doesn't keep a cubic from being the least-squares one" {
+  tab = open_with(with_missing_timestamp(1.0))
+  expect tab.is_visible("The 42 rows")
+  tab.click("Cubic")
+  expect tab.texts(css(".total"))[1] == "4.011"
+  expect [1, 2, 42].map(row => fitted(tab, row).round_to(2)) == [30.0, 54.52, 34.99]
+
+  toggle_row(tab, 1)
+  expect tab.texts(css(".total"))[1] == "4.05"
+  expect [2, 42].map(row => fitted(tab, row).round_to(2)) == [53.89, 35.63]
 }
