@@ -1,5 +1,7 @@
+import random
 import ./model { Joint, Knot }
 import ./reference { points_of, predict, scatter }
+import ./uneven { closeness, draw_uneven, true_fit }
 
 const one_corner = Model { shape: :straight, knots: [Knot { id: 0, x: 2.0 }] }
 
@@ -44,4 +46,27 @@ test "a knot or an x that isn't a number is refused" {
   model = Model { shape: :straight, knots: [Knot { id: 0, x: 0.0 }] }
   expect fit(scatter(1), model.placing(Knot { id: 0, x: nowhere })) fails :too_few_points(_, _)
   expect fit(scatter(1) + [Point { x: nowhere, y: 1.0 }], model) fails :overflow
+}
+
+// Each fold's line is proved to come from `fit` too.
+test "however the xs are spread, a line is close to the true one, or is refused as extreme" (
+  seed: u16,
+  shape: Shape,
+) {
+  set_time_limit(120s)
+  var rng = random.new(seed)
+  for most in [3, 6, 9, 15, 30] {
+    (points, model) = draw_uneven(edit rng, most, shape)
+    curve = fit(points, model) catch _ {
+      // No two of these xs are less than 1 apart.
+      xs = points.map(point => point.x).sorted()
+      expect xs[xs.size - 1] - xs[0] > 1e6
+      continue
+    }
+
+    wanted = true_fit(points, model)
+    for i, point in points {
+      expect curve.at(point.x).is_near(wanted[i], closeness(points, wanted))
+    }
+  }
 }
