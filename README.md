@@ -49,8 +49,7 @@ error as 0 when it counts as rounding. The proofs don't rule out a panic or a ha
 drags and running tests assume that pages run as Stet's experimental model says.
 
 **One far-off x can spoil what isn't proved.** A mistyped year is enough to make the formula and the
-table wrong, and a missing timestamp the fit itself. Ignoring that row avoids it. REVIEWS.md has the
-cases.
+table wrong. Ignoring that row avoids it. REVIEWS.md has the cases.
 
 **Checked at run time.** Indexes and `require` lines are guarded where they aren't proved. Undo, Redo
 and Escape fit an earlier line again, and would panic if it were now refused.
@@ -58,7 +57,8 @@ and Escape fit an earlier line again, and would panic if it were now refused.
 **The rest is only tested.**
 
 - The least-squares fit is compared with a separate textbook version, and page tests read the charts
-  and figures back and compare them with that too.
+  and figures back and compare them with that too. On drawn clumps of xs and far-off strays, it's
+  compared with the true line, which is worked out in whole numbers of any size.
 - All four forms of the formula are worked out from their text by a small calculator, and compared
   with the fitted line. No test runs them in a real spreadsheet, Python or R.
 - test/spreadsheet_paste.mjs pastes text with a picture, as a spreadsheet copies it, into the built
@@ -69,6 +69,18 @@ and Escape fit an earlier line again, and would panic if it were now refused.
   25,000 rows. And each row comes from a line of just two cells, read with one decimal mark for the
   whole text, which is yours if you picked one. Splitting lines into cells, reading a number, the
   guess, the warning and that each good line gives exactly one row are only tested.
+
+## How exact the numbers are
+
+*Close* means within a hundredth of the line's fitting error, or within rounding if that's more.
+
+- **A line is close to the true least-squares one** at every row that it's fitted to, and so is each
+  fold's. A far-off x, such as a 0 among timestamps, makes no difference to that.
+- **Or else it's refused as too extreme to fit.** That's if joining its pieces would magnify a float's
+  last digit over a million times. It takes a smooth knot, and xs that span over a million times
+  their smallest gap, and even then it's rare. Any line is refused if its arithmetic overflows.
+- **Saved work whose line is too extreme** opens with all its rows and ticks. Its pieces are made
+  straight, its knots go too if that isn't enough, and the page says that the line is a simpler one.
 
 ## Ignoring a row
 
@@ -170,8 +182,8 @@ very long streaks can still fool it, as in the third.
   about a second, which is acceptable.
 - **A reload keeps that tab's work,** and the text in its dialog. A new tab opens on the latest change
   in any tab, except that an example never replaces pasted data. After a reload on an example, Undo
-  leads back to that data. A save that can't be read or fitted, or whose knots share a letter, is
-  passed over, and with none left the page opens on the first example.
+  leads back to that data. A save that can't be read, that leaves a piece too few points or whose
+  knots share a letter is passed over, and with none left the page opens on the first example.
 - **One study is kept** once its tabs are closed: the latest pasted data and its knots. No button
   erases it. Clearing the site's data in the browser does that.
 

@@ -58,7 +58,8 @@ pub fn with_far_off_x(trend: fn(F64) -> F64) -> List<Point> {
   (List.filled_by(40, x => F64(x)) + [1e5]).map(x => Point { x, y: trend(x) })
 }
 
-// The noisy valley, read at timestamps that are `step` apart, after a row whose timestamp is missing.
+// The noisy valley, read at timestamps that are `step` apart, after a row whose timestamp is
+// missing.
 pub fn with_missing_timestamp(step: F64) -> List<Point> {
   [Point { x: 0.0, y: 30.0 }]
     + noisy_valley().map(point => Point { x: 1.7e9 + point.x * step, y: point.y })

@@ -1,6 +1,7 @@
 import test_tabs { css }
 import ../helpers {
-  add_knot, card, downloaded, knot_x, number, open_with, open_with_stray, ticked_rows, toggle_row, valley,
+  add_knot, card, downloaded, knot_x, number, open_with, open_with_stray, ticked_rows, toggle_row,
+  valley,
 }
 import ../rules/reference { points_of }
 import ../rules/split { deal }

@@ -3,16 +3,14 @@ import ./polynomial { Polynomial, value_of }
 
 pub data Point { x: F64, y: F64 }
 
-// The polynomial is in t, which runs from 0 at `start` to 1 at `end`. That keeps it accurate when x
-// is a year or a timestamp.
 pub data Piece { start: F64, end: F64, polynomial: Polynomial }
 
-pub fn Piece.at(self, x: F64) -> F64 { @polynomial.at((x - @start) / (@end - @start)) }
+pub fn Piece.at(self, x: F64) -> F64 { @polynomial.at(x) }
 
 // A slope that would add up to no more than `noise` over the whole piece counts as flat.
 pub fn Piece.slope_at(self, x: F64, noise: F64) -> F64 {
-  rise = @polynomial.slope_at((x - @start) / (@end - @start))
-  if rise.abs() > noise { rise / (@end - @start) } else { 0.0 }
+  slope = @polynomial.around(x)[1]
+  if slope.abs() * (@end - @start) > noise { slope } else { 0.0 }
 }
 
 // A fitted line. Its first and last pieces carry on beyond the data.
@@ -25,9 +23,7 @@ pub spec fn Curve.follows(self, model: Model) -> Bool {
   }
 }
 
-spec fn height(piece: Piece, x: F64) -> F64 {
-  value_of(piece.polynomial.coefficients, (x - piece.start) / (piece.end - piece.start))
-}
+spec fn height(piece: Piece, x: F64) -> F64 { value_of(piece.polynomial.terms, x) }
 
 pub fn Curve.at(self, x: F64) -> F64 {
   // An x is predicted by the same piece that it's counted in.

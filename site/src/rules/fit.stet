@@ -1,11 +1,15 @@
-import ./basis { PieceBasis }
+import ./basis { Basis }
+import ./conditions { Conditions }
 import ./curve { Curve, Piece, Point }
 import ./least_squares { Solver }
-import ./model { Model, Shape, Stretch }
-import ./polynomial { Polynomial }
+import ./model { Knot, Model, Shape, Stretch }
 import ./support { determines, is_short, points_put_knots_in_order, thin_piece }
 
-pub type Refusal = too_few_points(stretch: Stretch, shape: Shape) | overflow | shared_letter
+pub type Refusal =
+  | too_few_points(stretch: Stretch, shape: Shape)
+  | overflow
+  | uneven
+  | shared_letter
 
 // Finds the line with the least squared error, among those that the model allows.
 pub fn fit(points: [Point], model: Model) -> Curve fails Refusal {
@@ -24,39 +28,93 @@ pub fn fit(points: [Point], model: Model) -> Curve fails Refusal {
 
   // Such a point would be in no piece, and so be left out without a word.
   if points.any(point => point.x.is_nan()) { fail :overflow }
-  best_curve(points, model) else fail :overflow
+  best_curve(points, model)
 }
 
-fn best_curve(points: [Point], model: Model) -> Curve? {
-  claim if result is some(curve) and model.is_in_order() { curve.follows(model) }
+// One piece by itself, with its rows boiled down to an equation for each of its terms.
+type Part { basis: Basis, solver: Solver }
 
-  xs = points.map(point => point.x)
-  bases = basis.for_pieces(model, try xs.min(), try xs.max())
-  band = model.shape.degree + 1
+fn Part.new(points: [Point], degree: Size, level: F64) -> Part {
+  basis = Basis(points, degree)
+  var solver = Solver(degree + 1)
+  var weights = List.filled(degree + 1, 0.0)
+  for point in points {
+    basis.values_at(point.x, edit weights)
+    solver.add(edit weights, point.y - level)
+  }
+
+  Part { basis, solver }
+}
+
+fn best_curve(points: [Point], model: Model) -> Curve fails Refusal {
+  claim if succeeds and model.is_in_order() { result.follows(model) }
 
   // Measuring from one of the ys keeps small changes in large numbers from being rounded away.
   level = points[0].y
-  var solver = Solver((try bases.last()).first + band, band)
-  var weights = List.filled(band, 0.0)
-  for index, piece in bases {
+  parts = List.filled_by(model.knots.size + 1, index => {
     stretch = model.stretch(index)
-    for point in points {
-      if not stretch.holds(point.x) { continue }
-      t = (point.x - piece.start) / (piece.end - piece.start)
-      for i, spline in piece.splines { weights[i] = spline.at(t) }
-      solver.add(piece.first, edit weights, point.y - level)
+    Part(points.filter(point => stretch.holds(point.x)), model.shape.degree, level)
+  })
+
+  size = model.shape.degree + 1
+  weights = best_weights(parts, model)
+  var low = points[0].x, high = points[0].x
+  for point in points {
+    if point.x < low { low = point.x } else if point.x > high { high = point.x }
+  }
+
+  pieces = List.filled_by(parts.size, i => {
+    var polynomial = parts[i].basis.sum(weights[i * size..])
+    polynomial.terms[0].coefficient += level
+    Piece {
+      start: model.knots.get(i - 1)?.x else low,
+      end: model.knots.get(i)?.x else high,
+      polynomial,
+    }
+  })
+
+  Curve { pieces }
+}
+
+// The unknowns are the weights of every piece's terms, from left to right. Written in powers of the
+// distance from a knot, the pieces on either side have to begin alike.
+fn joins(parts: [Part], model: Model) -> Conditions {
+  size = model.shape.degree + 1
+  var conditions = Conditions(model.knots.sum(knot => matched(knot, model)), parts.size * size)
+  var weights = List.filled(2 * size, 0.0)
+  for index, knot in model.knots {
+    (before, after) = (parts[index].basis.around(knot.x), parts[index + 1].basis.around(knot.x))
+    for power in 0..matched(knot, model) {
+      for term in 0..size {
+        weights[term] = before[term * size + power]
+        weights[size + term] = -after[term * size + power]
+      }
+
+      conditions.add(index * size, weights)
     }
   }
 
-  heights = try solver.solve()
-  Curve { pieces: bases.map(piece => weighted_sum(piece, heights, level)) }
+  conditions
 }
 
-fn weighted_sum(piece: PieceBasis, heights: [F64], level: F64) -> Piece {
-  claim identical(result.start, piece.start) and identical(result.end, piece.end)
+// How many powers that takes: the value, and at a smooth knot the slope and a cubic's curvature.
+fn matched(knot: Knot, model: Model) -> Int {
+  if knot.joint == :smooth { model.shape.degree } else { 1 }
+}
 
-  var polynomial = Polynomial {}
-  for i, spline in piece.splines { polynomial.add(spline, heights[piece.first + i]) }
-  polynomial.coefficients[0] += level
-  Piece { start: piece.start, end: piece.end, polynomial }
+// Any values of the free unknowns make the pieces join, so finding the best needs no constraints.
+fn best_weights(parts: [Part], model: Model) -> List<F64> fails Refusal {
+  size = model.shape.degree + 1
+  joined = joins(parts, model).solve() else fail :uneven
+  var solver = Solver(joined.free_count)
+  var weights = List.filled(joined.free_count, 0.0)
+  for index, part in parts {
+    for term in 0..size {
+      joined.in_free_unknowns(index * size, part.solver.weights(term), edit weights)
+      solver.add(edit weights, part.solver.targets[term])
+    }
+  }
+
+  free_values = solver.solve() else fail :overflow
+  List.filled_by(parts.size * size, unknown => joined.value(unknown, free_values))
 }

@@ -48,25 +48,51 @@ test "a knot or an x that isn't a number is refused" {
   expect fit(scatter(1) + [Point { x: nowhere, y: 1.0 }], model) fails :overflow
 }
 
+// No two of the xs may be less than 1 apart.
+fn expect_true_or_extreme(points: [Point], model: Model) {
+  curve = fit(points, model) catch refusal {
+    xs = points.map(point => point.x).sorted()
+    expect refusal == :uneven and xs[xs.size - 1] - xs[0] > 1e6
+    expect model.knots.any(knot => model.joint_at(knot) == :smooth)
+    return
+  }
+
+  wanted = true_fit(points, model)
+  for i, point in points {
+    expect curve.at(point.x).is_near(wanted[i], closeness(points, wanted))
+  }
+}
+
 // Each fold's line is proved to come from `fit` too.
 test "however the xs are spread, a line is close to the true one, or is refused as extreme" (
   seed: u16,
   shape: Shape,
 ) {
-  set_time_limit(120s)
   var rng = random.new(seed)
   for most in [3, 6, 9, 15, 30] {
     (points, model) = draw_uneven(edit rng, most, shape)
-    curve = fit(points, model) catch _ {
-      // No two of these xs are less than 1 apart.
-      xs = points.map(point => point.x).sorted()
-      expect xs[xs.size - 1] - xs[0] > 1e6
-      continue
-    }
-
-    wanted = true_fit(points, model)
-    for i, point in points {
-      expect curve.at(point.x).is_near(wanted[i], closeness(points, wanted))
-    }
+    expect_true_or_extreme(points, model)
   }
+}
+
+// This is where joining the pieces loses most.
+test "so is one with a smooth knot halfway between two bursts of rows" (seed: u16, joint: Joint) {
+  far = each(999_000.0, 4e6, 1e8, 1e12)
+  var rng = random.new(seed)
+  xs = List.filled_by(4 + rng.below(2), i => F64(i)) + List.filled_by(10, i => far + F64(i))
+  knots: List<Knot> = [
+    Knot { id: 0, x: far / 2.0, joint: :smooth },
+    Knot { id: 1, x: far + F64(4 + rng.below(3)), joint },
+  ]
+
+  points = xs.map(x => Point { x, y: rng.normal() })
+  expect_true_or_extreme(points, Model { shape: :cubic, knots })
+}
+
+test "as many smooth knots as there can be, with just enough points, are fitted too" (seed: u16) {
+  var rng = random.new(seed)
+  points = List.filled_by(52, i => Point { x: F64(10 * i), y: rng.normal() })
+  knots =
+    List.filled_by(12, id => Knot { id, x: F64(40 * (id + 1) - rng.below(10)), joint: :smooth })
+  expect_true_or_extreme(points, Model { shape: :cubic, knots })
 }

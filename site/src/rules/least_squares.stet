@@ -1,35 +1,34 @@
-// Solves a least-squares problem in which each equation involves only a few neighboring unknowns.
-// Equations are rotated one at a time into a triangular band (a QR factorization by Givens
-// rotations), which loses half as many digits as the normal equations would.
+// Solves a least-squares problem. Equations are rotated one at a time into a triangle (a QR
+// factorization by Givens rotations), which loses half as many digits as the normal equations
+// would.
 pub type Solver {
-  band: Size,
-  // Row r of the triangle is the `band` numbers from r × band, starting with its diagonal.
+  // Row r of the triangle is the numbers from r × the count of unknowns. It's 0 before the
+  // diagonal.
   triangle: List<F64>,
-  targets: List<F64>,
+  pub readonly targets: List<F64>,
 }
 
-pub fn Solver.new(unknowns: Size, band: Size) -> Solver {
-  Solver { band, triangle: List.filled(unknowns * band, 0.0), targets: List.filled(unknowns, 0.0) }
+pub fn Solver.new(unknowns: Size) -> Solver {
+  Solver { triangle: List.filled(unknowns * unknowns, 0.0), targets: List.filled(unknowns, 0.0) }
 }
 
-// Asks for the unknowns from `first` on, multiplied by `weights`, to add up to `wanted`. This uses
-// up the weights. Equations have to come in order of `first`, or they'd spill out of the band.
-pub fn Solver.add(edit self, first: Size, edit weights: List<F64>, wanted: F64) {
+// Asks for the unknowns, multiplied by `weights`, to add up to `wanted`. This uses up the weights.
+pub fn Solver.add(edit self, edit weights: List<F64>, wanted: F64) {
+  size = @targets.size
   var target = wanted
-  for column in 0..@band {
-    if weights[column] == 0.0 { continue }
-    row = first + column
-    diagonal = @triangle[row * @band]
-    length = (diagonal * diagonal + weights[column] * weights[column]).sqrt()
+  for row in 0..size {
+    if weights[row] == 0.0 { continue }
+    diagonal = @triangle[row * size + row]
+    length = (diagonal * diagonal + weights[row] * weights[row]).sqrt()
     if length == 0.0 { continue }
     cosine = diagonal / length
-    sine = weights[column] / length
+    sine = weights[row] / length
 
-    for later in column..@band {
-      at = row * @band + later - column
+    for column in row..size {
+      at = row * size + column
       above = @triangle[at]
-      @triangle[at] = cosine * above + sine * weights[later]
-      weights[later] = cosine * weights[later] - sine * above
+      @triangle[at] = cosine * above + sine * weights[column]
+      weights[column] = cosine * weights[column] - sine * above
     }
 
     target_above = @targets[row]
@@ -38,28 +37,35 @@ pub fn Solver.add(edit self, first: Size, edit weights: List<F64>, wanted: F64) 
   }
 }
 
+// The triangle has an equation for each unknown, and together they stand in for all that were
+// added.
+pub fn Solver.weights(self, row: Size) -> [F64] {
+  @triangle[row * @targets.size..][..@targets.size]
+}
+
 // Returns none if an unknown was in no equation, or if the arithmetic overflowed.
 pub fn Solver.solve(self) -> List<F64>? {
+  size = @targets.size
   var unknowns = copy @targets
-  for row in reverse 0..unknowns.size {
-    for offset in 1..min(@band, unknowns.size - row) {
-      unknowns[row] -= @triangle[row * @band + offset] * unknowns[row + offset]
+  for row in reverse 0..size {
+    for column in row + 1..size {
+      unknowns[row] -= @triangle[row * size + column] * unknowns[column]
     }
 
-    unknowns[row] /= @triangle[row * @band]
+    unknowns[row] /= @triangle[row * size + row]
   }
 
   if unknowns.all(unknown => unknown.is_finite()) { unknowns } else { none }
 }
 
 test "the best line through (0, 1), (1, 2) and (2, 6) is 0.5 + 2.5x" {
-  var solver = Solver(2, 2)
+  var solver = Solver(2)
   for (x, y) in [(0.0, 1.0), (1.0, 2.0), (2.0, 6.0)] {
     var weights: List<F64> = [1.0, x]
-    solver.add(0, edit weights, y)
+    solver.add(edit weights, y)
   }
 
   expect solver.solve()?.map(unknown => unknown.round_to(9)) == [0.5, 2.5]
 }
 
-expect Solver(2, 2).solve() is none
+expect Solver(2).solve() is none

@@ -1,40 +1,48 @@
-// The coefficients run from the constant up to the highest power.
-pub data Polynomial { coefficients: List<F64> = [] }
+// A polynomial in Newton's form. With coefficients a, b and c, and centers p and q, that's
+// a + b(x − p) + c(x − p)(x − q). Centers that are among the rows keep it accurate at all of them,
+// where plain powers would have to cancel.
+pub data Polynomial { terms: List<Term> }
 
-// a + bt + ct² is a + (b + ct)t, and so on.
-pub spec fn value_of(coefficients: [F64], t: F64) -> F64 {
-  if coefficients.size == 0 { 0.0 } else { value_of(coefficients[1..], t) * t + coefficients[0] }
-}
+// Each later term has x − center as a factor.
+pub data Term { coefficient: F64, center: F64 }
 
-pub fn Polynomial.at(self, t: F64) -> F64 {
-  claim identical(result, value_of(@coefficients, t))
-
-  var total = 0.0
-  for coefficient in reverse @coefficients { total = total * t + coefficient }
-  total
-}
-
-pub fn Polynomial.slope_at(self, t: F64) -> F64 {
-  var total = 0.0
-  for power in reverse 1..@coefficients.size {
-    total = total * t + F64(power) * @coefficients[power]
-  }
-
-  total
-}
-
-// Adds `other` × `factor` × t to the power of `raise`.
-pub fn Polynomial.add(edit self, other: Polynomial, factor: F64, raise: Size = 0) {
-  while @coefficients.size < other.coefficients.size + raise { @coefficients.push(0.0) }
-  for power, coefficient in other.coefficients {
-    @coefficients[power + raise] += coefficient * factor
+pub spec fn value_of(terms: [Term], x: F64) -> F64 {
+  if terms.size == 0 {
+    0.0
+  } else {
+    value_of(terms[1..], x) * (x - terms[0].center) + terms[0].coefficient
   }
 }
 
-test "adding a multiple of another, raised by a power" {
-  var sum = Polynomial { coefficients: [1.0] }
-  sum.add(Polynomial { coefficients: [2.0, -1.0] }, 3.0, raise: 1)
-  expect sum.coefficients == [1.0, 6.0, -3.0]
-  expect sum.at(3.0) == -8.0
-  expect sum.slope_at(3.0) == -12.0
+pub fn Polynomial.at(self, x: F64) -> F64 {
+  claim identical(result, value_of(@terms, x))
+
+  var total = 0.0
+  for term in reverse @terms { total = total * (x - term.center) + term.coefficient }
+  total
+}
+
+// The coefficients of the powers of x − origin, from the constant up. So the first is the value at
+// the origin, and the second is the slope there.
+pub fn Polynomial.around(self, origin: F64) -> List<F64> {
+  var powers = List.filled(@terms.size, 0.0)
+  for term in reverse @terms {
+    for power in reverse 0..powers.size {
+      lower = if power == 0 { term.coefficient } else { powers[power - 1] }
+      powers[power] = powers[power] * (origin - term.center) + lower
+    }
+  }
+
+  powers
+}
+
+test "1 + 2(x − 1) + 3(x − 1)(x − 4) is −3 − (x − 2) + 3(x − 2)²" {
+  terms = [(1.0, 1.0), (2.0, 4.0), (3.0, 0.0)].map(((coefficient, center)) => Term {
+    coefficient,
+    center,
+  })
+
+  polynomial = Polynomial { terms }
+  expect polynomial.at(5.0) == 21.0
+  expect polynomial.around(2.0) == [-3.0, -1.0, 3.0]
 }

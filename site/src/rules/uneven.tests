@@ -22,14 +22,15 @@ fn draw_xs(edit rng: random.Rng, most: Int) -> List<F64> {
 }
 
 // Up to three knots, which often leave a piece just enough points. Each is on a row, just past
-// one, or between two.
+// one, halfway between two, or anywhere between.
 fn draw_model(edit rng: random.Rng, xs: [F64], shape: Shape) -> Model {
   var knots = List<Knot>(), next = 0
   for id in 0..rng.below(4) {
     next += shape.degree + 1 + rng.below(2) * rng.below(6)
     if next + shape.degree >= xs.size { break }
     (before, after) = (xs[next - 1], xs[next])
-    x = [after, before + 1.0, (before + (after - before) * rng.float()).ceil()][rng.below(3)]
+    share = [1.0, 1e-40, 0.5, rng.float()][rng.below(4)]
+    x = before + ((after - before) * share).ceil()
     joint = if rng.chance(0.7) { Joint.smooth } else { Joint.sharp }
     knots.push(Knot { id, x: if before < x <= after { x } else { after }, joint })
   }

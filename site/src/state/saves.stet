@@ -11,8 +11,11 @@ task hold_what_was_opened {
   if @in_tab.value is none and @in_browser.value is some(opened) { @in_tab.set(opened) }
 }
 
-fn usable(saved: Setup?) -> Setup? {
-  if saved is some(setup) and setup.refusal() is none { setup } else { none }
+fn usable(saved: Setup?) -> Setup? { saved?.reopened() }
+
+// Whether the page opened on pasted rows, but not with the line that was saved with them.
+pub fn was_simplified(opened: Setup) -> Bool {
+  not opened.is_example() and @in_tab.value != opened and @in_browser.value != opened
 }
 
 pub fn latest() -> Setup? {

@@ -1,9 +1,12 @@
+import json
 import random
 import test_tabs { css, open_tab }
 import ../helpers {
   add_knot, card, corner_at, hold, knot_x, open_with, open_with_stray, point_at_x, shows_fit,
-  ticked_rows, toggle_row, valley,
+  ticked_rows, toggle_row, valley, with_missing_timestamp,
 }
+import ../rules/curve { Point }
+import ../text/reading { Dataset }
 
 with test_tabs
 
@@ -231,4 +234,35 @@ test "work that was saved before rows could be ignored opens with no ticks" {
   tab.store(:session, "tab-setup", saved)
   tab.reload()
   expect tab.is_visible("The 3 rows") and tab.is_visible("Split no. 2") and ticked_rows(tab) == []
+}
+
+fn open_saved(points: [Point], model: Model) -> test_tabs.BrowserTab {
+  setup = Setup { dataset: Frozen.of(Dataset { points }), model, ignored: Set.of([30]) }
+  tab = open_tab("/")
+  tab.store(:local, "setup", json.encode(setup))
+  tab.reload()
+  tab
+}
+
+test "a saved cubic through a missing timestamp opens as it was" {
+  tab = open_saved(with_missing_timestamp(1.0), Model { shape: :cubic })
+  expect tab.is_visible("The 42 rows, 1 ignored") and tab.count(css(".toast")) == 0
+  expect tab.texts(css("[aria-label^=Shape] [aria-pressed=true]")) == ["Cubic"]
+}
+
+test "saved work whose line is too extreme opens with all its rows, and says what changed" {
+  points = List.filled_by(41, i => Point {
+    x: if i < 5 { F64(i) } else { 1.7e9 + F64(i - 5) },
+    y: F64(i * i % 7),
+  })
+
+  knots: List<Knot> = [Knot { id: 0, x: 8.5e8, joint: :smooth }, Knot { id: 1, x: 1.7e9 + 5.0 }]
+  tab = open_saved(points, Model { shape: :cubic, knots })
+  expect tab.is_visible("The 41 rows, 1 ignored") and tab.count(css(".knot")) == 2
+  expect tab.has_text(css(".toast"), "The saved line is too extreme to fit")
+
+  totals = tab.texts(css(".total"))
+  tab.click("Cubic")
+  expect tab.has_text(css(".notice"), "too extreme to fit") and tab.texts(css(".total")) == totals
+  expect tab.texts(css("[aria-label^=Shape] [aria-pressed=true]")) == ["Straight"]
 }

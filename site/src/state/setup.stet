@@ -43,6 +43,21 @@ pub proof fn ignored_ys_have_no_effect(setup: Setup, other: Setup) {
   }
 }
 
+// An earlier version may have saved a line that's now too extreme to fit. Its rows then open with
+// straight pieces, and if need be without the knots.
+pub fn Setup.reopened(self) -> Setup? {
+  claim if result is some(opened) { identical(opened, Setup { ..self, model: opened.model }) }
+
+  refused = @refusal() else return self
+  if refused is not (:overflow | :uneven) { return none }
+  for model in [Model { ..@model, shape: :straight }, Model { shape: :straight }] {
+    simpler = Setup { ..self, model }
+    if simpler.refusal() is none { return simpler }
+  }
+
+  none
+}
+
 pub fn Setup.refusal(self) -> Refusal? {
   _ = @study() catch refused { return refused }
   none

@@ -56,3 +56,14 @@ test "a save keeps the ignored rows, and one from before there were any has none
   ticked = setup_of(with_stray(), corner_at(20.0), 1, [30, 22])
   expect json.decode<Setup>(json.encode(ticked)) == ticked
 }
+
+test "a save that overflows even with straight pieces reopens without its knots" {
+  points = List.filled_by(20, i => Point {
+    x: if i < 10 { F64(i + 1) * 1e-60 } else { F64(i) * 1e58 },
+    y: F64(i * i % 7) * 1e59,
+  })
+
+  saved = setup_of(points + [Point { x: -1e60, y: 0.0 }], corner_at(1e-58), 1, [])
+  expect saved.refusal() == :overflow
+  expect saved.reopened() == Setup { ..saved, model: Model { shape: :straight } }
+}

@@ -72,17 +72,20 @@ fn expressions(curve: Curve, language: Language) -> List<Text> {
 
 // A flat line is given a tiny one, so that its height is written in full.
 fn rise_and_fall(curve: Curve) -> F64 {
-  heights =
-    curve.pieces.flat_map(piece => [0.0, 0.3, 0.7, 1.0].map(t => piece.polynomial.at(t))).sorted()
+  heights = curve.pieces
+    .flat_map(piece => {
+      [0.0, 0.3, 0.7, 1.0].map(share => piece.at(piece.start + share * (piece.end - piece.start)))
+    })
+    .sorted()
   (low, high) = (heights[0], heights[heights.size - 1])
   if high > low { high - low } else { high.abs() * 1e-10 }
 }
 
 fn expression(piece: Piece, language: Language, tolerance: F64) -> Text {
   var text = ""
-  for power, in_t in piece.polynomial.coefficients {
+  for power, in_full in piece.polynomial.around(piece.start) {
     reach = (piece.end - piece.start).powi(power)
-    coefficient = rounded(in_t / reach, magnitude(tolerance / reach))
+    coefficient = rounded(in_full, magnitude(tolerance / reach))
     if coefficient == 0.0 { continue }
     sign = if coefficient < 0.0 { "-" } else { "+" }
     if not text.is_empty() { text.add(" {sign} ") } else if coefficient < 0.0 { text.add(sign) }

@@ -9,6 +9,9 @@ pub fn explain(refusal: Refusal) -> Text {
       "Too few points{place(stretch)}. A {shape.name} piece needs {points_needed(shape)} "
         + "with different x, even while a fold is withheld."
     :overflow => "These numbers are too extreme to fit. Try other units."
+    :uneven =>
+      "These numbers are too extreme to fit. The xs are too unevenly spread for such knots, so "
+        + "try sharp ones, or straight pieces."
     :shared_letter => "Two knots have the same letter."
   }
 }
