@@ -65,6 +65,19 @@ pub fn with_missing_timestamp(step: F64) -> List<Point> {
     + noisy_valley().map(point => Point { x: 1.7e9 + point.x * step, y: point.y })
 }
 
+// The noisy valley from 1980 on, with 19900 typed for 1990.
+pub fn with_mistyped_year() -> List<Point> {
+  noisy_valley().map(point => Point {
+    x: if point.x == 10.0 { 19_900.0 } else { 1980.0 + point.x },
+    y: point.y,
+  })
+}
+
+// A clock that's read every hour, and drifts one way and then the other.
+pub fn drifting_clock() -> List<Point> {
+  noisy_valley().map(point => Point { x: 3600.0 * point.x, y: 3600.0 * point.x + point.y / 100.0 })
+}
+
 pub fn open_with(points: [Point]) -> BrowserTab {
   tab = open_tab("/")
   tab.paste(css("h1"), points.map(point => "{point.x}\t{point.y}").join("\n"))
