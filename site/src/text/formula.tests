@@ -1,7 +1,9 @@
+import random
 import ../rules/curve { Point }
 import ../rules/fit { fit }
 import ../rules/model { Joint, Knot, Model, Shape }
 import ../rules/reference { scatter }
+import ../rules/uneven { closeness, draw_uneven }
 import ./calculator { calculate }
 import ./reading { read_pairs }
 
@@ -80,6 +82,31 @@ test "each form of the formula gives the fitted line, at any scale" (
     text = write(curve, language)
     for x in xs {
       expect calculate(text, language, x)?.is_near(curve.at(x), tolerance) == true
+    }
+  }
+}
+
+// Powers of xs that are 1 apart can be this much larger than the ys, and still have to cancel.
+fn may_be_beyond_floats(points: [Point], shape: Shape, allowed: F64) -> Bool {
+  (xs, ys) = (points.map(point => point.x).sorted(), points.map(point => point.y).sorted())
+  last = points.size - 1
+  (xs[last] - xs[0]).powi(shape.degree) * (ys[last] - ys[0]) * 1e-15 > allowed
+}
+
+test "however the xs are spread and however steep the trend, each form is close at every row" (
+  seed: u16,
+  shape: Shape,
+) {
+  set_time_limit(120s)
+  var rng = random.new(seed)
+  (points, model) = draw_uneven(edit rng, 2 + rng.below(11), shape)
+  curve = fit(points, model) catch :uneven { return }
+  allowed = closeness(points, points.map(point => curve.at(point.x)))
+  for language in Language.all {
+    if may_be_beyond_floats(points, shape, allowed) { continue }
+    text = write(curve, language)
+    for point in points {
+      expect calculate(text, language, point.x)?.is_near(curve.at(point.x), allowed) == true
     }
   }
 }
