@@ -48,11 +48,12 @@ the cards, the charts, the table, the download and the formula are only tested, 
 error as 0 when it counts as rounding. The proofs don't rule out a panic or a hang, and those about
 drags and running tests assume that pages run as Stet's experimental model says.
 
-**One far-off x can spoil what isn't proved.** A mistyped year is enough to make the formula and the
-table wrong. Ignoring that row avoids it. REVIEWS.md has the cases.
+**One far-off x can spoil what isn't proved.** A mistyped year is enough to make the table wrong.
+Ignoring that row avoids it. REVIEWS.md has the cases.
 
 **Checked at run time.** Indexes and `require` lines are guarded where they aren't proved. Undo, Redo
-and Escape fit an earlier line again, and would panic if it were now refused.
+and Escape fit an earlier line again, and would panic if it were now refused. Each fit estimates its own
+rounding, and each formula's numbers are tried at every row before it's shown.
 
 **The rest is only tested.**
 
@@ -60,7 +61,7 @@ and Escape fit an earlier line again, and would panic if it were now refused.
   and figures back and compare them with that too. On drawn clumps of xs and far-off strays, it's
   compared with the true line, which is worked out in whole numbers of any size.
 - All four forms of the formula are worked out from their text by a small calculator, and compared
-  with the fitted line. No test runs them in a real spreadsheet, Python or R.
+  with the fitted line, on those clumps and strays too. No test runs them in a real spreadsheet, Python or R.
 - test/spreadsheet_paste.mjs pastes text with a picture, as a spreadsheet copies it, into the built
   site in Chromium. test/luck_at_the_limit.mjs starts and stops a test against luck there, on 25,000
   rows, and test/ignore_at_the_limit.mjs ignores the last of as many. No other browser is tried.
@@ -81,6 +82,13 @@ and Escape fit an earlier line again, and would panic if it were now refused.
   their smallest gap, and even then it's rare. Any line is refused if its arithmetic overflows.
 - **Saved work whose line is too extreme** opens with all its rows and ticks. Its pieces are made
   straight, its knots go too if that isn't enough, and the page says that the line is a simpler one.
+- **Each form of the formula is close to the line** at every row that isn't ignored. Math rounds each
+  term to a ten-thousandth of the line's rise and fall, or finer, and the other forms to a billionth.
+  A piece then gets more digits until it's close, so on exact data Math is long too. Its powers are
+  of the distance from its left end, or from its middle row if the left end can't be made close.
+- **Or else the page says that it's inexact,** beside the formula and not in the copied text. That's
+  when terms have to cancel more finely than a float can, or than a spreadsheet's 15 digits can, as
+  for a cubic through a 0 and timestamps a second apart. The download still has the fitted values.
 
 ## Ignoring a row
 

@@ -3,12 +3,12 @@ import extra/code_view
 import widgets/tabs
 import widgets/toasts
 import ../state/session
-import ../text/formula { Language }
+import ../text/formula { Formula, Language }
 
-action copy_math() {
+action copy_text(text: Text) {
   skip if running
 
-  if await Clipboard.write(formula.write(session.study.curve, :math)) {
+  if await Clipboard.write(text) {
     toasts.show("The formula is copied.", kind: :success)
   } else {
     toasts.show("This browser wouldn't copy it.", kind: :error)
@@ -17,6 +17,7 @@ action copy_math() {
 
 pub view FormulaPanel() {
   var language = Language.math
+  live written = Formula(session.study.curve, session.study.rows, @language)
 
   <section class="panel formula">
     <h2>"The formula"</h2>
@@ -31,14 +32,20 @@ pub view FormulaPanel() {
     </tabs.Tabs>
     <tabs.Panel id="languages">
       if @language == :math {
-        <Cases/>
+        <Cases written={@written}/>
       } else {
         <code_view.Code
-          text={formula.write(session.study.curve, @language)}
+          text={@written.write()}
           language={@language.name}
           line_numbers={false}
           wrap={true}
         />
+      }
+      if not @written.is_exact {
+        <p class="warning">
+          "This formula is inexact. Its terms cancel too finely for any number of digits, so it "
+          "can miss the line at a far-off row. The download has every row's fitted value."
+        </p>
       }
     </tabs.Panel>
     <div class="bar">
@@ -46,7 +53,7 @@ pub view FormulaPanel() {
         "It gives {session.dataset.y_name}, where {@language.variable} stands for {session.dataset.x_name}."
       </p>
       if @language == :math {
-        <button class="small" on.click={copy_math()}>
+        <button class="small" on.click={copy_text(@written.write())}>
           <Icon name={icons.clipboard_copy}/>"Copy"
         </button>
       }
@@ -54,14 +61,14 @@ pub view FormulaPanel() {
   </section>
 }
 
-view Cases() {
+view Cases(written: Formula) {
   <div class="piecewise">
     <span>"y ="</span>
     <svg viewBox="0 0 12 100" preserveAspectRatio="none" aria-hidden="true">
       <path d="M11 1Q6 1 6 10V41Q6 50 1 50Q6 50 6 59V90Q6 99 11 99"/>
     </svg>
     <ul>
-      for i, case in formula.cases(session.study.curve) key i {
+      for i, case in written.cases() key i {
         <li><span>"{case.expression} "</span><span class="muted">"for {case.condition}"</span></li>
       }
     </ul>

@@ -1,6 +1,6 @@
 import test_tabs { BrowserTab, css }
 import ../helpers {
-  add_knot, drifting_clock, hold, move_knot, open_with, valley, with_far_off_x,
+  add_knot, drifting_clock, hold, move_knot, open_with, toggle_row, valley, with_far_off_x,
   with_missing_timestamp, with_mistyped_year,
 }
 import ../text/calculator { calculate }
@@ -54,6 +54,23 @@ test "nor does a missing timestamp" with test_tabs {
   tab = open_with(with_missing_timestamp(60.0))
   tab.click("Cubic")
   expect_forms_give(tab, [(0.0, 30.0), (1.7e9, 54.52), (1.7e9 + 2400.0, 34.99)], 0.05)
+}
+
+test "where no number of digits is enough, each form says so until the stray is ignored"
+    with test_tabs {
+  tab = open_with(with_missing_timestamp(1.0))
+  tab.click("Cubic")
+  for language in Language.all {
+    tab.click(language.label)
+    expect tab.has_text(css(".formula .warning"), "This formula is inexact.")
+  }
+
+  // It's only the stray that it misses.
+  tab.click(css(".formula [role=tabpanel] button"))
+  expect calculate(tab.copied() else "", :r, 1.7e9)?.is_near(54.52, 0.05) == true
+
+  toggle_row(tab, 1)
+  expect_forms_give(tab, [(1.7e9, 53.89), (1.7e9 + 40.0, 35.63)], 0.05)
 }
 
 test "a far-off x doesn't round a line's constant away" with test_tabs {

@@ -1,4 +1,5 @@
 // Judges a knot by comparing two rounds on the same split, one with it and one without.
+import ./curve { Curve }
 import ./model { Knot }
 import ./round { Round, root_mean_square }
 import ./split { Row, fold_count }
@@ -100,6 +101,12 @@ pub fn is_lower(error: F64, other: F64, noise: F64) -> Bool {
 pub fn rounding_noise(rows: [Row]) -> F64 {
   (low, high) = ends(rows.map(row => row.point.y))
   (high - low) * (1e-9 + x_rounding(rows)) + max(low.abs(), high.abs()) * 1e-14
+}
+
+// How far a figure that's written down may be from the line's own, and still be close to it.
+pub fn allowance(rows: [Row], curve: Curve) -> F64 {
+  fitting_error = root_mean_square(rows.map(row => row.point.y - curve.at(row.point.x)))
+  max(fitting_error / 100.0, rounding_noise(rows))
 }
 
 // A fit that has to reach a far-off x magnifies rounding without limit. But if any fold's line goes

@@ -1,33 +1,61 @@
 // Writes out a fitted line, to be read or to be run.
-import ../rules/curve { Curve, Piece }
-import ./numbers { magnitude, rounded }
+import ../rules/curve { Curve }
+import ../rules/score { allowance }
+import ../rules/split { Row }
+import ./numbers { magnitude }
+import ./powers { Powers, Precision, in_powers }
 
-// Each term is rounded by less than 10^-digits of the line's rise and fall. Rounding by effect, and
-// not to a count of digits, keeps the formula right when y is large or the terms nearly cancel.
-pub table Language | label: Str    | variable: Str | digits: Int {
-  math             | "Math"        | "x"           | 4
-  spreadsheet      | "Spreadsheet" | "A2"          | 9
-  python           | "Python"      | "x"           | 9
-  r                | "R"           | "x"           | 9
+// Each term is rounded by less than 10^-digits of the line's rise and fall, and by less still if
+// that's what it takes to be close at every row. A spreadsheet drops a number's sixteenth digit.
+pub table Language | label: Str    | variable: Str | digits: Int | most_digits: Int {
+  math             | "Math"        | "x"           | 4           | 17
+  spreadsheet      | "Spreadsheet" | "A2"          | 9           | 15
+  python           | "Python"      | "x"           | 9           | 17
+  r                | "R"           | "x"           | 9           | 17
+}
+
+pub type Formula {
+  curve: Curve,
+  language: Language,
+  // One for each piece.
+  expressions: List<Text>,
+  // Whether it's close to the line at every row.
+  pub readonly is_exact: Bool,
+}
+
+pub fn Formula.new(take curve: Curve, rows: [Row], language: Language) -> Formula {
+  precision = Precision {
+    coarsest: rise_and_fall(curve) * F64.from_decimal(1, -language.digits),
+    allowance: allowance(rows, curve),
+    most_digits: language.most_digits,
+  }
+
+  var xs = List.filled(curve.pieces.size, List<F64>())
+  for row in rows {
+    xs[curve.pieces[1..].count(piece => piece.start <= row.point.x)].push(row.point.x)
+  }
+
+  pieces = List.filled_by(xs.size, i => in_powers(curve.pieces[i], xs[i], precision))
+  expressions = pieces.map(piece => expression(piece, language))
+  Formula { curve, language, expressions, is_exact: pieces.all(piece => piece.is_exact) }
 }
 
 // One piece's expression, and the xs that it's for.
 pub data Case { expression: Text, condition: Text }
 
-pub fn cases(curve: Curve) -> List<Case> {
-  written = expressions(curve, :math)
-  List.filled_by(written.size, i => Case {
-    expression: written[i].replace("-", "−"),
-    condition: condition(curve, i).replace("-", "−"),
+pub fn Formula.cases(self) -> List<Case> {
+  List.filled_by(@expressions.size, i => Case {
+    expression: @expressions[i].replace("-", "−"),
+    condition: condition(@curve, i).replace("-", "−"),
   })
 }
 
-pub fn write(curve: Curve, language: Language) -> Text {
-  match language {
-    :math => cases(curve).map(case => "y = {case.expression}   for {case.condition}").join("\n")
-    :spreadsheet => "=" + nested_choices(curve, language, "IF", " ")
-    :python => python_function(curve)
-    :r => "trend <- function(x)\n  " + nested_choices(curve, language, "ifelse", "\n  ")
+pub fn Formula.write(self) -> Text {
+  match @language {
+    :math => @cases().map(case => "y = {case.expression}   for {case.condition}").join("\n")
+    :spreadsheet => "=" + @nested_choices("IF", " ")
+    :python => @python_function()
+    :r => "trend <- function(x)\n  " + @nested_choices("ifelse", "\n  ")
   }
 }
 
@@ -42,32 +70,27 @@ fn condition(curve: Curve, index: Int) -> Text {
   }
 }
 
-fn nested_choices(curve: Curve, language: Language, choose: Str, gap: Str) -> Text {
-  written = expressions(curve, language)
-  var text = copy written[written.size - 1]
-  for i in reverse 0..written.size - 1 {
-    text = "{choose}({language.variable} < {curve.pieces[i].end}, {written[i]},{gap}{text})"
+fn Formula.nested_choices(self, choose: Str, gap: Str) -> Text {
+  var text = copy @expressions[@expressions.size - 1]
+  for i in reverse 0..@expressions.size - 1 {
+    is_before = "{@language.variable} < {@curve.pieces[i].end}"
+    text = "{choose}({is_before}, {@expressions[i]},{gap}{text})"
   }
 
   text
 }
 
-fn python_function(curve: Curve) -> Text {
+fn Formula.python_function(self) -> Text {
   var text = "def trend(x):"
-  for i, written in expressions(curve, :python) {
-    if i < curve.pieces.size - 1 {
-      text.add("\n    if x < {curve.pieces[i].end}:\n        return {written}")
+  for i, written in @expressions {
+    if i < @curve.pieces.size - 1 {
+      text.add("\n    if x < {@curve.pieces[i].end}:\n        return {written}")
     } else {
       text.add("\n    return {written}")
     }
   }
 
   text
-}
-
-fn expressions(curve: Curve, language: Language) -> List<Text> {
-  tolerance = rise_and_fall(curve) * F64.from_decimal(1, -language.digits)
-  curve.pieces.map(piece => expression(piece, language, tolerance))
 }
 
 // A flat line is given a tiny one, so that its height is written in full.
@@ -81,16 +104,14 @@ fn rise_and_fall(curve: Curve) -> F64 {
   if high > low { high - low } else { high.abs() * 1e-10 }
 }
 
-fn expression(piece: Piece, language: Language, tolerance: F64) -> Text {
+fn expression(piece: Powers, language: Language) -> Text {
   var text = ""
-  for power, in_full in piece.polynomial.around(piece.start) {
-    reach = (piece.end - piece.start).powi(power)
-    coefficient = rounded(in_full, magnitude(tolerance / reach))
+  for power, coefficient in piece.coefficients {
     if coefficient == 0.0 { continue }
     sign = if coefficient < 0.0 { "-" } else { "+" }
     if not text.is_empty() { text.add(" {sign} ") } else if coefficient < 0.0 { text.add(sign) }
     text.add(numeral(coefficient.abs(), language))
-    if power > 0 { text.add(times_power(piece.start, power, language)) }
+    if power > 0 { text.add(times_power(piece.origin, power, language)) }
   }
 
   if text.is_empty() { "0" } else { text }
