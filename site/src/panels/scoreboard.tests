@@ -1,8 +1,8 @@
 import test_tabs { BrowserTab, becomes_true, css, open_tab, wait }
 import ../helpers {
-  add_knot, corner_at, drawn, fitted, fitting_errors, hold, knot_x, move_knot, noisy_valley,
-  open_with, shows_fit, toggle_row, typical, valley, with_far_off_x, with_missing_timestamp,
-  withheld_errors,
+  add_knot, corner_at, drawn, drifting_clock, fitted, fitting_errors, hold, knot_x, move_knot,
+  noisy_valley, open_with, shows_fit, toggle_row, typical, valley, with_far_off_x,
+  with_missing_timestamp, withheld_errors,
 }
 import ../rules/model { Knot, Model }
 import ../rules/split { deal }
@@ -161,4 +161,11 @@ test "a missing timestamp doesn't keep a cubic from being the least-squares one"
   toggle_row(tab, 1)
   expect tab.texts(css(".total"))[1] == "4.05"
   expect [2, 42].map(row => fitted(tab, row).round_to(2)) == [53.89, 35.63]
+}
+
+test "a slight turn in a steep trend is given with enough digits to see it" {
+  tab = open_with(drifting_clock())
+  add_knot(tab, 70_000.0)
+  move_knot(tab, "A", 72_000.0)
+  expect tab.texts(css(".verdict, .slopes")) == ["Useful", "The slope turns from 0.99999 to 1."]
 }
