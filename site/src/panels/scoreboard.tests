@@ -1,9 +1,10 @@
 import test_tabs { BrowserTab, becomes_true, css, open_tab, wait }
 import ../helpers {
   add_knot, corner_at, drawn, drifting_clock, fitted, fitting_errors, hold, knot_x, move_knot,
-  noisy_valley, open_with, shows_fit, toggle_row, typical, valley, with_far_off_x,
+  noisy_valley, number, open_with, shows_fit, toggle_row, typical, valley, with_far_off_x,
   with_missing_timestamp, withheld_errors,
 }
+import ../rules/curve { Point }
 import ../rules/model { Knot, Model }
 import ../rules/split { deal }
 import ../state/examples { Example }
@@ -168,4 +169,18 @@ test "a slight turn in a steep trend is given with enough digits to see it" {
   add_knot(tab, 70_000.0)
   move_knot(tab, "A", 72_000.0)
   expect tab.texts(css(".verdict, .slopes")) == ["Useful", "The slope turns from 0.99999 to 1."]
+}
+
+test "any turn that's more than rounding reads as a turn, the right way" {
+  set_time_limit(120s)
+  (slope, turn) = each((1.0, -1e-4), (-370.0, 1e-3), (0.0025, 3e-10), (99_999.9, 0.04))
+  bent =
+    valley().map(point => Point { ..point, y: slope * point.x + turn * max(point.x - 20.0, 0.0) })
+  tab = open_with(bent)
+  add_knot(tab, 20.0)
+  figures = tab.texts(css(".slopes"))[0].strip_prefix("The slope turns from ")?.strip_suffix(".")
+  [before, after] = (figures else "").split_text(" to ").list() else panic("it gives no turn")
+  expect (number(after) - number(before)).sign() == turn.sign()
+  expect number(before).is_near(slope, slope.abs() * 1e-4)
+  expect number(after).is_near(slope + turn, slope.abs() * 1e-4)
 }
