@@ -89,6 +89,9 @@ rounding, and each formula's numbers are tried at every row before it's shown.
 - **Or else the page says that it's inexact,** beside the formula and not in the copied text. That's
   when terms have to cancel more finely than a float can, or than a spreadsheet's 15 digits can, as
   for a cubic through a 0 and timestamps a second apart. The download still has the fitted values.
+- **A card gives slopes to four digits,** or to as many more as will tell a sharp knot's two apart.
+  It adds none if the turn is only rounding over the shorter piece, or if the rows lie on the line
+  without the knot.
 
 ## Ignoring a row
 

@@ -5,7 +5,8 @@ import ../rules/model { Joint, Knot }
 import ../rules/score { Score }
 import ../state/knots
 import ../state/session
-import ../text/numbers { figure, percent_apart }
+import ../text/numbers { percent_apart }
+import ../text/slopes
 import ./luck_test { LuckTest }
 
 fn reason(score: Score) -> Text {
@@ -15,17 +16,6 @@ fn reason(score: Score) -> Text {
     :unclear => "It lowers the withheld error by {change}, which could be luck."
     :useless if score.raises_error => "It raises the withheld error by {change}."
     :useless => "It doesn't change the withheld error."
-  }
-}
-
-fn slopes(knot: Knot) -> Text {
-  pieces = session.study.curve.pieces.filter(piece => piece.end == knot.x or piece.start == knot.x)
-  [before, after] =
-    pieces.map(piece => figure(piece.slope_at(knot.x, session.noise))) else return ""
-  if before == after {
-    "The slope here is {before}."
-  } else {
-    "The slope turns from {before} to {after}."
   }
 }
 
@@ -57,7 +47,7 @@ pub view KnotCard(score: Score) {
     </header>
     <p class="reason">{reason(score)}</p>
     <Comparison score={score}/>
-    <p class="slopes">{slopes(@knot)}</p>
+    <p class="slopes">{slopes.describe(session.study, score, session.noise)}</p>
     <footer>
       <label>
         "at"

@@ -47,8 +47,10 @@ pub fn padded(number: F64, power: Int) -> Text {
   "{whole}.{decimals}{"0".repeat(max(-power - decimals.size, 0))}"
 }
 
-// Writes four significant digits.
-pub fn figure(number: F64) -> Text { exact(rounded(number, magnitude(number) - 3)) }
+// Writes this many significant digits.
+pub fn figure(number: F64, digits: Int = 4) -> Text {
+  exact(rounded(number, magnitude(number) + 1 - digits))
+}
 
 // Says how far `error` is from `base`, without saying which way.
 pub fn percent_apart(error: F64, base: F64) -> Text {

@@ -17,8 +17,8 @@ pub data Powers { origin: F64, coefficients: List<F64>, is_exact: Bool }
 
 // `xs` are the piece's rows.
 pub fn in_powers(piece: Piece, xs: [F64], precision: Precision) -> Powers {
-  terms =
-    piece.polynomial.around(piece.start).map(coefficient => Term { coefficient, center: piece.start })
+  terms = piece.polynomial.around(piece.start)
+    .map(coefficient => Term { coefficient, center: piece.start })
   from_start = shortest(Polynomial { terms }, piece.start, piece, xs, precision)
   if from_start.is_exact { return from_start }
 
@@ -40,7 +40,11 @@ fn shortest(
   for extra in 0..=most_extra {
     coefficients = rounded_around(polynomial, origin, (power, coefficient) => {
       place = magnitude(precision.coarsest / width.powi(power)) - extra
-      if power == 0 { place } else { max(place, magnitude(coefficient) + 1 - precision.most_digits) }
+      if power == 0 {
+        place
+      } else {
+        max(place, magnitude(coefficient) + 1 - precision.most_digits)
+      }
     })
 
     if xs.all(x => miss(coefficients, x - origin, piece.at(x)) <= precision.allowance) {
