@@ -1,8 +1,9 @@
-import test_tabs { css }
+import test_tabs { BrowserTab, css }
 import ../helpers {
-  add_knot, card, downloaded, knot_x, number, open_with, open_with_stray, ticked_rows, toggle_row,
-  valley,
+  add_knot, card, downloaded, knot_x, move_knot, noisy_valley, number, open_with, open_with_stray,
+  ticked_rows, toggle_row, valley, with_mistyped_year,
 }
+import ../rules/curve { Point }
 import ../rules/reference { points_of }
 import ../rules/split { deal }
 
@@ -99,4 +100,35 @@ test "the table's columns all fit on a laptop" with test_tabs {
   tab.resize(1280, 800)
   tab.click("Show the table")
   expect not tab.overflows_horizontally(css(".rows"))
+}
+
+// Each row's fitted value, fitting error and withheld error, as the table has them.
+fn figures_shown(tab: BrowserTab) -> List<List<Text>> {
+  if tab.is_visible("Show the table") { tab.click("Show the table") }
+  lines = tab.texts(css("tbody tr")).filter(line => not line.is_empty())
+  lines.map(line => [3, 4, 6].map(column => Text(line.words().list()[column])))
+}
+
+test "a mistyped year doesn't round the table to zeros" with test_tabs {
+  tab = open_with(with_mistyped_year())
+  tab.click("Quadratic")
+  expect figures_shown(tab)[1] == ["36.54", "14.46", "−0.12"]
+}
+
+test "nor does a far-off x beside a knot" with test_tabs {
+  tab = open_with(noisy_valley() + [Point { x: 9999.0, y: 30.0 }])
+  add_knot(tab, 30.0)
+  move_knot(tab, "A", 20.0)
+  expect figures_shown(tab)[0] == ["47.72", "−1.72", "−6.04"]
+}
+
+test "nor does fast growth, in its early rows" with test_tabs {
+  tab = open_with(List.filled_by(41, i => Point {
+    x: F64(1980 + i),
+    y: (100.0 * F64(1.5).powi(i)).round(),
+  }))
+
+  tab.click("Cubic")
+  for x in [1990.0, 2000.0, 2010.0] { add_knot(tab, x) }
+  expect figures_shown(tab)[0] == ["7257", "−7157", "−60,160"]
 }
