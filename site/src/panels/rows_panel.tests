@@ -1,3 +1,4 @@
+import random
 import test_tabs { BrowserTab, css }
 import ../helpers {
   add_knot, card, downloaded, knot_x, move_knot, noisy_valley, number, open_with, open_with_stray,
@@ -6,6 +7,7 @@ import ../helpers {
 import ../rules/curve { Point }
 import ../rules/reference { points_of }
 import ../rules/split { deal }
+import ../rules/uneven { closeness, rounding }
 
 // The best line is 6x − 1, and each row is also predicted by the line through the other two.
 test "the table and the download have each row's fit and errors" with test_tabs {
@@ -131,4 +133,34 @@ test "nor does fast growth, in its early rows" with test_tabs {
   tab.click("Cubic")
   for x in [1990.0, 2000.0, 2010.0] { add_knot(tab, x) }
   expect figures_shown(tab)[0] == ["7257", "−7157", "−60,160"]
+}
+
+// These have a far-off x, ys of every size and sign, and no noise.
+fn draw_rows(kind: Int, edit rng: random.Rng) -> List<Point> {
+  far = F64.from_decimal(1, 2 + rng.below(6))
+  List.filled_by(20, i => match kind {
+    0 => Point { x: if i == 0 { far } else { F64(i) }, y: F64(rng.below(9)) }
+    1 => Point { x: F64(i), y: rng.normal() * F64.from_decimal(1, rng.below(12) - 6) }
+    else => Point { x: F64(i), y: far * F64(i) / 7.0 }
+  })
+}
+
+test "on any data, the table's figures are close to the download's" with test_tabs {
+  set_time_limit(120s)
+  seed = each(0..9)
+  var rng = random.new(seed)
+  points = draw_rows(seed % 3, edit rng)
+  tab = open_with(points)
+  tab.click(["Straight", "Quadratic", "Cubic"][seed / 3])
+  in_full = csv.rows(downloaded(tab), ',')[1..].map(cells => [3, 4, 6].map(i => number(cells[i])))
+  (close, noise) = (closeness(points, in_full.map(row => row[0])), rounding(points))
+  shown = figures_shown(tab)
+  for i, point in points {
+    allowed = min(close, max(point.y.abs() / 100.0, noise))
+    for column, wanted in in_full[i] {
+      four_digits = if column == 2 { F64.from_decimal(5, magnitude(wanted) - 4) } else { 0.0 }
+      expect number(shown[i][column]).is_near(wanted, max(allowed, four_digits))
+      if column > 0 and wanted.abs() < noise * 0.99 { expect number(shown[i][column]) == 0.0 }
+    }
+  }
 }
