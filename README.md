@@ -48,9 +48,6 @@ the cards, the charts, the table, the download and the formula are only tested, 
 error as 0 when it counts as rounding. The proofs don't rule out a panic or a hang, and those about
 drags and running tests assume that pages run as Stet's experimental model says.
 
-**One far-off x can spoil what isn't proved.** A mistyped year is enough to make the table wrong.
-Ignoring that row avoids it. REVIEWS.md has the cases.
-
 **Checked at run time.** Indexes and `require` lines are guarded where they aren't proved. Undo, Redo
 and Escape fit an earlier line again, and would panic if it were now refused. Each fit estimates its own
 rounding, and each formula's numbers are tried at every row before it's shown.
@@ -62,6 +59,7 @@ rounding, and each formula's numbers are tried at every row before it's shown.
   compared with the true line, which is worked out in whole numbers of any size.
 - All four forms of the formula are worked out from their text by a small calculator, and compared
   with the fitted line, on those clumps and strays too. No test runs them in a real spreadsheet, Python or R.
+- The table is read back and compared with the download, and the cards' slopes with known turns.
 - test/spreadsheet_paste.mjs pastes text with a picture, as a spreadsheet copies it, into the built
   site in Chromium. test/luck_at_the_limit.mjs starts and stops a test against luck there, on 25,000
   rows, and test/ignore_at_the_limit.mjs ignores the last of as many. No other browser is tried.
@@ -89,6 +87,10 @@ rounding, and each formula's numbers are tried at every row before it's shown.
 - **Or else the page says that it's inexact,** beside the formula and not in the copied text. That's
   when terms have to cancel more finely than a float can, or than a spreadsheet's 15 digits can, as
   for a cubic through a 0 and timestamps a second apart. The download still has the fitted values.
+- **The table's fitted values and errors are close to the download's,** and within a hundredth of
+  their row's y too, or within rounding if that's more. So a row with a small y may have more digits
+  than the others, and one whose y is 0 has many. A withheld error may stop at four digits, and an
+  error that's only rounding shows as 0.
 - **A card gives slopes to four digits,** or to as many more as will tell a sharp knot's two apart.
   It adds none if the turn is only rounding over the shorter piece, or if the rows lie on the line
   without the knot.

@@ -3,8 +3,10 @@ import csv
 import fields
 import icons { Icon }
 import extra/data_table
+import ../rules/score { allowance }
 import ../state/session
-import ../text/numbers { exact, magnitude, padded }
+import ../text/cells { Cells }
+import ../text/numbers { exact }
 import ./knot_card { repeat_refusal }
 
 // An ignored row has no fitted value and no errors.
@@ -91,11 +93,10 @@ view RowsTable() {
   ]
   live table = data_table.table(entries(), entry => "{entry.row}", @columns, is_paged: false)
 
-  // Digits far below the line's own error would mean nothing.
-  live power = magnitude(max(session.shown_round.error(), session.noise * 1000.0)) - 2
-
-  fn cell_for(value: F64?) -> Text {
-    if value is some(number) { padded(number, @power) } else { "" }
+  live cells = Cells {
+    withheld_error: session.shown_round.error(),
+    allowance: allowance(session.study.rows, session.study.curve),
+    noise: session.noise,
   }
 
   <data_table.Table table={@table} label="Rows" cards={false} class="rows">
@@ -104,9 +105,13 @@ view RowsTable() {
         "ignore" => <IgnoreBox row={entry.row}/>
         "x" => "{exact(entry.x)}"
         "y" => "{exact(entry.y)}"
-        "fitted" => "{cell_for(entry.fitted)}"
-        "fitting_error" => "{cell_for(entry.fitting_error)}"
-        "withheld_error" => "{cell_for(entry.withheld_error)}"
+        "fitted" => if entry.fitted is some(value) { "{@cells.fitted(value, entry.y)}" }
+        "fitting_error" => if entry.fitting_error is some(error) {
+          "{@cells.fitting(error, entry.y)}"
+        }
+        "withheld_error" => if entry.withheld_error is some(error) {
+          "{@cells.withheld(error, entry.y)}"
+        }
         else => "{@table.cell_text(entry, field)}"
       }
     }

@@ -8,6 +8,7 @@ import ../rules/curve { Point }
 import ../rules/reference { points_of }
 import ../rules/split { deal }
 import ../rules/uneven { closeness, rounding }
+import ../text/numbers { magnitude }
 
 // The best line is 6x − 1, and each row is also predicted by the line through the other two.
 test "the table and the download have each row's fit and errors" with test_tabs {
