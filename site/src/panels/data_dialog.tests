@@ -347,3 +347,14 @@ test "picking the mark that was guessed ends the warning too" {
   tab.click("Comma")
   expect says(tab) == ["Comma", "5 rows: x from 1 to 5, y from 950 to 1350."]
 }
+
+test "a first row of decimal commas with no zero in front is kept" {
+  text = ",05;,91\n,10;,82\n,15;,77\n,20;,64\n,25;,60\n,30;,52"
+  tab = open_tab("/")
+  tab.paste(css("h1"), text.replace(";", each(";", "\t")))
+  expect tab.has_text(css(".findings"), "6 rows: x from 0.05 to 0.3, y from 0.52 to 0.91.")
+  tab.click("Use this data")
+
+  // That's 0.984 − 1.5657x.
+  expect tab.texts(css(".piecewise li")) == ["0.90571 − 1.5657(x − 0.05) for all x"]
+}

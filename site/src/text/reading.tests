@@ -239,3 +239,16 @@ test "nothing is in doubt between commas, or on a line that neither mark reads" 
 test "a pick never changes where the lines are split" {
   expect read_pairs("1 2,5\n2 3,5\n4,5", :point).dataset.points == []
 }
+
+test "a first line of numbers in a form that isn't read is reported, and names nothing" {
+  found = read_pairs(each("(5)\t(3)", "$1\t$5", "–5\t–3") + "\n1\t2\n2\t3\n3\t5")
+  expect found.skipped.map(skipped => skipped.line) == [1] and found.dataset.points.size == 3
+  expect (found.dataset.x_name, found.dataset.y_name) == ("x", "y")
+}
+
+test "a name may have a digit after a letter of any alphabet, or have neither" {
+  (x_name, y_name) = each(("Q1", "CO2"), ("#", "%"), ("Год", "Цена1"))
+  found = read_pairs("{x_name}\t{y_name}\n1\t2\n2\t3\n3\t5")
+  expect (found.dataset.x_name, found.dataset.y_name) == (x_name, y_name)
+  expect found.skipped == [] and found.dataset.points.size == 3
+}
