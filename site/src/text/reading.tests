@@ -252,3 +252,28 @@ test "a name may have a digit after a letter of any alphabet, or have neither" {
   expect (found.dataset.x_name, found.dataset.y_name) == (x_name, y_name)
   expect found.skipped == [] and found.dataset.points.size == 3
 }
+
+fn pick(edit rng: random.Rng, choices: Str) -> Text {
+  words = choices.split('|').list()
+  words[rng.below(words.size)]
+}
+
+// A digit of some kind, with anything but a letter before it.
+fn draw_figure(edit rng: random.Rng) -> Text {
+  lead =
+    List.filled_by(rng.below(3), _ => pick(edit rng, ",|.|(|$|€|–|−|~|<|#|'|*|\u{a0}|\u{200e}"))
+  lead.join("") + pick(edit rng, "0|5|25|٣|５|½") + pick(edit rng, "||)|%| kg|e2|,5|年")
+}
+
+test "a line with a digit before any letter fares the same first as further down" (seed: u16) {
+  between = each("\t", ";")
+  var rng = random.new(seed)
+  var cells = [draw_figure(edit rng), if rng.chance(0.7) { draw_figure(edit rng) } else { "y" }]
+  rng.shuffle(edit cells)
+  (line, others) = (cells.join(between), "1{between}2\n2{between}3\n3{between}5")
+
+  (first, last) = (read_pairs("{line}\n{others}"), read_pairs("{others}\n{line}"))
+  expect first.dataset.points.size + first.skipped.size == 4
+  expect first.dataset.points.sorted_by(it => (it.x, it.y))
+    == last.dataset.points.sorted_by(it => (it.x, it.y))
+}
