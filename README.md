@@ -176,6 +176,10 @@ very long streaks can still fool it, as in the third.
 - **Each piece needs enough points of its own,** even where its neighbors would pin it down. A point
   that's on a knot belongs to the piece on its right. Reshuffle skips a split that leaves one short.
 - **Keep the knots** keeps the split's number too, so an edit that changes no x changes no fold.
+- **The first line names the axes** if it has just two cells, and both could be names. A cell can't be
+  one if it's empty, if it starts with a plus, a minus or a point, or if it has a digit before any
+  letter, in any alphabet. So `Q1`, `Цена1` and `%` are names, and `,05`, `(5)`, `$1` and `½` aren't.
+  Any other first line is read or reported like the rest.
 - **Tabbed text keeps its columns.** Text is tabbed when more than half of the lines that aren't
   blank have a tab between two values. Then an empty cell keeps its place, and a space separates
   nothing. Columns that are empty on every line are ignored, as is padding at a line's end. x and y

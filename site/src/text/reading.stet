@@ -1,5 +1,6 @@
 // Turns pasted text into points, and accounts for every line that it can't use.
 import csv
+import unicode
 import ../rules/curve { Point }
 import ./notation { DecimalMark }
 import ./sheet { Sheet, split, value_count }
@@ -119,7 +120,13 @@ fn is_header(cells: [Text]) -> Bool {
 }
 
 fn starts_like_number(cell: Str) -> Bool {
-  cell[0].is_digit() or ["-", "−", "+", "."].any(sign => cell.starts_with(sign))
+  if ["-", "−", "+", "."].any(sign => cell.starts_with(sign)) { return true }
+  for char in cell.chars {
+    if unicode.is_letter(char) { return false }
+    if unicode.category(char) is :decimal_number | :other_number { return true }
+  }
+
+  false
 }
 
 fn read_point(cells: [Text], mark: DecimalMark) -> Point {
