@@ -64,10 +64,11 @@ rounding, and each formula's numbers are tried at every row before it's shown.
   site in Chromium. test/luck_at_the_limit.mjs starts and stops a test against luck there, on 25,000
   rows, and test/ignore_at_the_limit.mjs ignores the last of as many. No other browser is tried.
 - The limits, undo and saving have their own tests.
-- So does reading pasted text, of which two things are proved. Text within the limit gives at most
-  25,000 rows. And each row comes from a line of just two cells, read with one decimal mark for the
-  whole text, which is yours if you picked one. Splitting lines into cells, reading a number, the
-  guess, the warning and that each good line gives exactly one row are only tested.
+- So does reading pasted text, of which three things are proved. Text within the limit gives at most
+  25,000 rows. Each row comes from a line of just two cells, read with one decimal mark for the whole
+  text, which is yours if you picked one. And there are as many rows and reported lines as there are
+  lines with a value, less a first line of names. Splitting lines into cells, telling names from
+  numbers, reading a number, the guess, the warning and that a good line is accepted are only tested.
 
 ## How exact the numbers are
 

@@ -49,9 +49,17 @@ pub spec fn is_in(pasted: Sheet, point: Point, mark: DecimalMark) -> Bool {
   }
 }
 
+// Each of these lines that isn't blank gives a row or is reported, except for a first one of names.
+spec fn accounts_for(found: Reading, lines: [List<Text>]) -> Bool {
+  filled = lines.filter(cells => value_count(cells) > 0)
+  names = if filled.size > 0 and is_header(filled[0]) { 1 } else { 0 }
+  found.dataset.points.size + found.skipped.size + names == filled.size
+}
+
 // With no pick, this takes the mark that reads more lines.
 pub fn read_pairs(text: Str, pick: DecimalMark? = none) -> Reading {
   claim is_too_long(text) or result.dataset.points.size + result.skipped.size <= most_lines
+  claim accounts_for(result, split(tidy(text).lines()).lines)
   claim if pick is some(mark) { result.mark == mark and result.doubt is none }
   claim every point in result.dataset.points {
     is_in(split(tidy(text).lines()), point, result.mark)
@@ -95,6 +103,8 @@ fn read_sheet(pasted: Sheet, mark: DecimalMark) -> Reading {
   var found = Reading { mark }, is_first = true
   for index, cells in pasted.lines {
     invariant found.dataset.points.size + found.skipped.size <= index
+    invariant accounts_for(found, pasted.lines[..index])
+    invariant is_first == (pasted.lines[..index].filter(line => value_count(line) > 0).size == 0)
 
     if value_count(cells) == 0 { continue }
     if replace(edit is_first, false) and is_header(cells) {
