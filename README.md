@@ -202,8 +202,30 @@ very long streaks can still fool it, as in the third.
   in any tab, except that an example never replaces pasted data. After a reload on an example, Undo
   leads back to that data. A save that can't be read, that leaves a piece too few points or whose
   knots share a letter is passed over, and with none left the page opens on the first example.
-- **One study is kept** once its tabs are closed: the latest pasted data and its knots. No button
-  erases it. Clearing the site's data in the browser does that.
+- **One study is kept** once its tabs are closed: the pasted data that was last changed, and its
+  knots. No button erases it. Clearing the site's data in the browser does that.
+
+## Limits that may catch you out
+
+- All three plots and a knot's steps still span an ignored x, so to drag a knot beside a far-off one,
+  you have to delete its line.
+- A ticked row moves at once in a table that's sorted by a fitted value or an error, so a second click
+  in the same place ticks another row.
+- The page doesn't say when it takes errors for rounding, so one huge row, such as 9999999999 for a
+  missing x and y, can make both totals 0 and a real bend "Not earned".
+- One far-off row can be nearly all of the withheld error and so settle a verdict, and if it's far
+  enough, rounding picks between "Useful" and "Too close to call".
+- One line can turn the guessed decimal mark, so a stray `34,1` among ys such as `51.125` makes those
+  1,000 times too large, with no warning that their points were taken for thousands.
+- Repeated rows aren't pointed out, and since a withheld row's copy is still fitted, they can make
+  noise "Useful" until it's tested against luck.
+- The map tries evenly spaced xs, so it can miss a bend where the rows crowd together, as among
+  log-spaced doses.
+- Undo keeps 200 steps, and each arrow key is one, so small moves can push replaced data out of it.
+- Any change in an older tab, even an Undo, saves its pasted data over newer data from another tab,
+  which is lost if that tab is closed.
+- A knot's field doesn't take a number just as the chart writes it, so `20,500` or `20500,5` leaves
+  the knot where it was, and you have to type `20500` or `20500.5`.
 
 ## The code
 

@@ -1,5 +1,7 @@
 # Reviews
 
+Bugs 1 to 5 below have since been mended, and README.md gives the ten questions as limits.
+
 ## 2027-01-08, of 6b6abc0
 
 I tried the built site in Chromium. There are three bugs, and each takes one far-off x, such as a
