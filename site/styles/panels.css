@@ -10,6 +10,7 @@
 .piecewise path { fill: none; stroke: currentColor; stroke-width: 1.4; vector-effect: non-scaling-stroke; }
 .piecewise ul { display: grid; grid-template-columns: auto auto; gap: 0.3rem 2rem; margin: 0; padding: 0.2rem 0; }
 .piecewise li { display: grid; grid-column: 1 / -1; grid-template-columns: subgrid; margin: 0; }
+.piecewise li > :first-child { overflow-wrap: anywhere; }
 
 @media (max-width: 40rem) {
   .piecewise { font-size: 1rem; }

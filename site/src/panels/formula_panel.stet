@@ -41,13 +41,13 @@ pub view FormulaPanel() {
           wrap={true}
         />
       }
-      if not @written.is_exact {
-        <p class="warning">
-          "This formula is inexact. Its terms cancel too finely for any number of digits, so it "
-          "can miss the line at a far-off row. The download has every row's fitted value."
-        </p>
-      }
     </tabs.Panel>
+    if not @written.is_exact {
+      <p class="warning">
+        "This formula is inexact. Its terms cancel too finely for any number of digits, so it "
+        "can miss the line at a far-off row. The download has every row's fitted value."
+      </p>
+    }
     <div class="bar">
       <p class="muted">
         "It gives {session.dataset.y_name}, where {@language.variable} stands for {session.dataset.x_name}."
