@@ -105,6 +105,7 @@ pub proof fn takes_away_one_knot(model: Model, i: Int) {
   require model.has_distinct_ids() and 0 <= i < model.knots.size
   claim identical(model.without(model.knots[i].id).knots, model.knots.without(i))
 
+  // No knot on either side has its id, so the filter keeps them all.
   (knots, id) = (model.knots, model.knots[i].id)
   filter_all(knots[..i], knot => knot.id != id)
   filter_all(knots[i + 1..], knot => knot.id != id)
