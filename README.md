@@ -58,7 +58,8 @@ rounding, and each formula's numbers are tried at every row before it's shown.
   and figures back and compare them with that too. On drawn clumps of xs and far-off strays, it's
   compared with the true line, which is worked out in whole numbers of any size.
 - All four forms of the formula are worked out from their text by a small calculator, and compared
-  with the fitted line, on those clumps and strays too. No test runs them in a real spreadsheet, Python or R.
+  with the fitted line, on those clumps and strays too. No test runs them in a real spreadsheet,
+  Python or R.
 - The table is read back and compared with the download, and the cards' slopes with known turns.
 - test/spreadsheet_paste.mjs pastes text with a picture, as a spreadsheet copies it, into the built
   site in Chromium. test/luck_at_the_limit.mjs starts and stops a test against luck there, on 25,000
@@ -135,10 +136,10 @@ many of those match or beat the real knot's gain, where it now stands.
 - **Gains within a billionth match,** so rounding doesn't break a tie. A made-up series that happens
   to lie on the line without the knot gains nothing.
 - **There's no noise to test** if the rows lie on the line without the knot.
-- **It takes** about a second at 100 rows. At 25,000 it takes about a minute with one knot and
-  straight pieces, and three with twelve knots and cubics. Those are Chromium's times on an idle
-  machine. It runs in a worker, so the page stays usable. If the worker's script can't be loaded, or
-  the arithmetic overflows, the page says that the test couldn't be run.
+- **It takes** about a second at 100 rows with a knot or two. At 25,000 it takes about a minute with
+  one knot and straight pieces, and three with twelve knots and cubics. Those are Chromium's times on
+  an idle machine. It runs in a worker, so the page stays usable. If the worker's script can't be
+  loaded, or the arithmetic overflows, the page says that the test couldn't be run.
 
 This is how often one sharp knot, at the best of the test's places, ends "Useful". Each line is 1,000
 drawn series of y = 0.1x plus noise, with x from 0 to 59, on split no. 1. The noise is normal, with a
