@@ -1,6 +1,6 @@
 import test_tabs { BrowserTab, css }
 import ../helpers {
-  add_knot, corner_at, hold, knot_x, open_with, point_at_x, shows_fit, valley, x_axis,
+  add_knot, corner_at, hold, knot_x, noisy_valley, open_with, point_at_x, shows_fit, valley, x_axis,
 }
 import ../rules/curve { Point }
 
@@ -105,4 +105,17 @@ test "a position that's typed but not entered survives a click on Smooth" {
   tab.type("Position of A", "18")
   tab.click("Smooth")
   expect tab.attribute(css(".knot"), "aria-valuetext")?.starts_with("18, Smooth") == true
+}
+
+test "Up and Down move a knot, an arrow with Ctrl doesn't, and Backspace removes it" {
+  tab = open_with(noisy_valley())
+  add_knot(tab, 20.0)
+  tab.focus(css(".knot"))
+  for (keys, x) in [("up", 21.0), ("shift+down", 20.9), ("ctrl+right", 20.9)] {
+    tab.press(keys)
+    expect knot_x(tab, "A") == x
+  }
+
+  tab.press("backspace")
+  expect tab.count(css(".knot")) == 0
 }

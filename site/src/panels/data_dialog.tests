@@ -358,3 +358,19 @@ test "a first row of decimal commas with no zero in front is kept" {
   // That's 0.984 − 1.5657x.
   expect tab.texts(css(".piecewise li")) == ["0.90571 − 1.5657(x − 0.05) for all x"]
 }
+
+test "the dialog lists four lines that are left out, and gives a total only if there are more" {
+  seven_lines = "1,2\n2,3\n3,5\n4,a\n5,b\n6,c\n7,d"
+  listed: List<Text> = [
+    "3 rows: x from 1 to 3, y from 2 to 5.",
+    "Line 4 will be left out: “a” isn't a number.",
+    "Line 5 will be left out: “b” isn't a number.",
+    "Line 6 will be left out: “c” isn't a number.",
+    "Line 7 will be left out: “d” isn't a number.",
+  ]
+
+  tab = dialog_with(seven_lines + "\n8,e")
+  expect tab.texts(css(".findings p")) == listed + ["In all, 5 lines will be left out."]
+  tab.type("Pairs of numbers", seven_lines)
+  expect tab.texts(css(".findings p")) == listed
+}

@@ -1,4 +1,4 @@
-import test_tabs { BrowserTab, css }
+import test_tabs { BrowserTab, css, open_tab }
 import ../helpers {
   add_knot, drifting_clock, hold, move_knot, open_with, toggle_row, valley, with_far_off_x,
   with_missing_timestamp, with_mistyped_year,
@@ -92,4 +92,17 @@ test "a steep trend's formula keeps a slight bend, as it's shown and as it's cop
     [(0.0, 0.5147), (72_000.0, 72_000.1216), (144_000.0, 144_000.3194)],
     0.0004,
   )
+}
+
+test "the pasted names are in the formula's caption and head the table's columns" with test_tabs {
+  tab = open_tab("/")
+  tab.paste(css("h1"), "Year,Sales\n2001,5\n2002,7\n2003,12")
+  tab.click("Use this data")
+  expect tab.is_visible("It gives Sales, where x stands for Year.")
+  tab.click("Spreadsheet")
+  expect tab.is_visible("It gives Sales, where A2 stands for Year.")
+  tab.click(css(".formula [role=tabpanel] button"))
+  expect tab.copied() == "=4.5 + 3.5*(A2 - 2001)"
+  tab.click("Show the table")
+  expect tab.texts(css(".rows thead th"))[2..4] == ["Year", "Sales"]
 }

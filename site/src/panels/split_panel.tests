@@ -90,3 +90,17 @@ test "a reshuffle skips a split that would withhold both of the rows at one x to
 test "with three rows, two folds are empty" {
   expect open_with(noisy_valley()[..3]).count(css(".folds :disabled")) == 2
 }
+
+test "a reshuffle that finds no split says so, changes nothing and is no step to undo" {
+  tab = open_with(noisy_valley())
+  for x in [9.0, 14.0, 19.0] { add_knot(tab, x) }
+  tab.click("Cubic")
+  expect tab.texts(css(".total"))[0] == "5.727"
+  tab.click("Reshuffle")
+  expect tab.is_visible("No other split was found that leaves every piece enough points.")
+  expect tab.is_visible("Split no. 1") and tab.texts(css(".total"))[0] == "5.727"
+
+  tab.click("Undo")
+  expect tab.texts(css("[aria-label^=Shape] [aria-pressed=true]")) == ["Straight"]
+  expect tab.texts(css(".total"))[0] == "3.841"
+}

@@ -2,8 +2,8 @@ import json
 import random
 import test_tabs { css, open_tab }
 import ../helpers {
-  add_knot, card, corner_at, hold, knot_x, open_with, open_with_stray, point_at_x, shows_fit,
-  ticked_rows, toggle_row, valley, with_missing_timestamp,
+  add_knot, card, corner_at, hold, knot_x, noisy_valley, open_with, open_with_stray, point_at_x,
+  shows_fit, ticked_rows, toggle_row, valley, with_missing_timestamp,
 }
 import ../rules/curve { Point }
 import ../text/reading { Dataset }
@@ -265,4 +265,17 @@ test "saved work whose line is too extreme opens with all its rows, and says wha
   tab.click("Cubic")
   expect tab.has_text(css(".notice"), "too extreme to fit") and tab.texts(css(".total")) == totals
   expect tab.texts(css("[aria-label^=Shape] [aria-pressed=true]")) == ["Straight"]
+}
+
+test "undo keeps the latest 200 steps" {
+  set_time_limit(240s)
+  tab = open_with(noisy_valley())
+  add_knot(tab, 10.0)
+  tab.focus(css(".knot"))
+  for _ in 0..201 { tab.press("shift+right") }
+  expect knot_x(tab, "A") == 30.1
+  for _ in 0..199 { tab.click("Undo") }
+  expect knot_x(tab, "A") == 10.2 and tab.is_enabled("Undo")
+  tab.click("Undo")
+  expect knot_x(tab, "A") == 10.1 and tab.is_disabled("Undo")
 }
