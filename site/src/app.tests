@@ -1,8 +1,10 @@
 import test_tabs { becomes_true, css, open_tab, wait }
-import ./helpers { add_knot, are_near, drawn, hold, knot_x, noisy_valley, open_with, x_axis }
 import ./rules/curve { Point }
-import ./rules/reference { predict }
 import ./state/examples { Example }
+import ./testing/driver { add_knot, hold, open_with }
+import ./testing/plots { are_near, drawn, knot_x, x_axis }
+import ./testing/samples { noisy_valley }
+import ./testing/textbook { predict }
 
 with test_tabs
 

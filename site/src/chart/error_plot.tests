@@ -1,8 +1,8 @@
 import test_tabs
-import ../helpers {
-  add_knot, are_near, corner_at, drawn, fitting_errors, hold, noisy_valley, open_with,
-  withheld_errors,
-}
+import ../testing/driver { add_knot, hold, open_with }
+import ../testing/plots { are_near, drawn }
+import ../testing/samples { corner_at, noisy_valley }
+import ../testing/textbook { fitting_errors, withheld_errors }
 
 fn plotted(errors: [F64]) -> List<Point> {
   List.filled_by(errors.size, x => Point { x: F64(x), y: errors[x] })

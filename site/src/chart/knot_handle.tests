@@ -1,8 +1,8 @@
 import test_tabs { BrowserTab, css }
-import ../helpers {
-  add_knot, corner_at, hold, knot_x, noisy_valley, open_with, point_at_x, shows_fit, valley, x_axis,
-}
 import ../rules/curve { Point }
+import ../testing/driver { add_knot, hold, open_with, point_at_x }
+import ../testing/plots { knot_x, shows_fit, x_axis }
+import ../testing/samples { corner_at, noisy_valley, valley }
 
 with test_tabs
 

@@ -1,13 +1,17 @@
 import random
 import test_tabs { BrowserTab, becomes_true, css, wait }
-import ../helpers {
-  add_knot, corner_at, drawn, hold, knot_x, luck_count, move_knot, noisy_valley, number, open_with,
-  open_with_stray, test_luck, toggle_row, typical, valley, with_stray, withheld_errors, y_axis,
-}
 import ../rules/model { Model }
 import ../state/setup { Setup }
-import ../text/reading { Dataset }
+import ../testing/driver {
+  add_knot, hold, move_knot, open_with, open_with_stray, test_luck, toggle_row,
+}
+import ../testing/numerals { number }
+import ../testing/plots { drawn, knot_x, y_axis }
+import ../testing/readouts { luck_count }
+import ../testing/samples { corner_at, noisy_valley, valley, with_stray }
+import ../testing/textbook { typical, withheld_errors }
 import ../text/numbers { figure }
+import ../text/reading { Dataset }
 
 with test_tabs
 

@@ -1,10 +1,11 @@
 import test_tabs { BrowserTab, css }
-import ../helpers {
-  are_near, corner_at, drawn, fitting_errors, number, open_with_stray, shows_fit, toggle_row,
-  with_stray, x_axis, y_axis,
-}
 import ../rules/model { Model }
 import ../rules/split { deal }
+import ../testing/driver { open_with_stray, toggle_row }
+import ../testing/numerals { number }
+import ../testing/plots { are_near, drawn, shows_fit, x_axis, y_axis }
+import ../testing/samples { corner_at, with_stray }
+import ../testing/textbook { fitting_errors }
 
 with test_tabs
 

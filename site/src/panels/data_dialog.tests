@@ -1,7 +1,9 @@
 import csv
 import test_tabs { BrowserTab, css, open_tab }
-import ../helpers { add_knot, are_near, drawn, open_with, valley }
 import ../state/examples { Example }
+import ../testing/driver { add_knot, open_with }
+import ../testing/plots { are_near, drawn }
+import ../testing/samples { valley }
 
 with test_tabs
 

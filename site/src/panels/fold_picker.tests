@@ -1,5 +1,7 @@
 import test_tabs { css }
-import ../helpers { drawn, noisy_valley, open_with }
+import ../testing/driver { open_with }
+import ../testing/plots { drawn }
+import ../testing/samples { noisy_valley }
 
 with test_tabs
 

@@ -1,9 +1,9 @@
 import test_tabs { BrowserTab, css, open_tab }
-import ../helpers {
-  add_knot, drifting_clock, hold, move_knot, open_with, toggle_row, valley, with_far_off_x,
-  with_missing_timestamp, with_mistyped_year,
+import ../testing/calculator { calculate }
+import ../testing/driver { add_knot, hold, move_knot, open_with, toggle_row }
+import ../testing/samples {
+  drifting_clock, valley, with_far_off_x, with_missing_timestamp, with_mistyped_year,
 }
-import ../text/calculator { calculate }
 
 test "the formula follows the knot, and can be copied in each form" with test_tabs {
   tab = open_with(valley())

@@ -1,6 +1,8 @@
 import test_tabs { BrowserTab, css }
-import ../helpers { add_knot, card, move_knot, noisy_valley, open_with }
 import ../rules/curve { Point }
+import ../testing/driver { add_knot, move_knot, open_with }
+import ../testing/readouts { card }
+import ../testing/samples { noisy_valley }
 
 with test_tabs
 

@@ -1,9 +1,10 @@
 import test_tabs { BrowserTab, css, open_tab, wait }
-import ../helpers {
-  add_knot, hold, luck_button, luck_count, luck_notes, move_knot, noisy_valley, open_with,
-  open_with_stray, test_luck, toggle_row, valley,
-}
 import ../rules/curve { Point }
+import ../testing/driver {
+  add_knot, hold, luck_button, move_knot, open_with, open_with_stray, test_luck, toggle_row,
+}
+import ../testing/readouts { luck_count, luck_notes }
+import ../testing/samples { noisy_valley, valley }
 
 with test_tabs
 

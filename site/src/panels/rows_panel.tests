@@ -1,13 +1,13 @@
 import random
 import test_tabs { BrowserTab, css }
-import ../helpers {
-  add_knot, card, downloaded, knot_x, move_knot, noisy_valley, number, open_with, open_with_stray,
-  ticked_rows, toggle_row, valley, with_mistyped_year,
-}
 import ../rules/curve { Point }
-import ../rules/reference { points_of }
 import ../rules/split { deal }
-import ../rules/uneven { closeness, rounding }
+import ../testing/driver { add_knot, move_knot, open_with, open_with_stray, toggle_row }
+import ../testing/numerals { number }
+import ../testing/plots { knot_x }
+import ../testing/readouts { card, downloaded, ticked_rows }
+import ../testing/samples { noisy_valley, points_of, valley, with_mistyped_year }
+import ../testing/uneven { closeness, rounding }
 import ../text/numbers { magnitude }
 
 // The best line is 6x − 1, and each row is also predicted by the line through the other two.

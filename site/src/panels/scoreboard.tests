@@ -1,13 +1,16 @@
 import test_tabs { BrowserTab, becomes_true, css, open_tab, wait }
-import ../helpers {
-  add_knot, corner_at, drawn, drifting_clock, fitted, fitting_errors, hold, knot_x, move_knot,
-  noisy_valley, number, open_with, shows_fit, toggle_row, typical, valley, with_far_off_x,
-  with_missing_timestamp, withheld_errors,
-}
 import ../rules/curve { Point }
 import ../rules/model { Knot, Model }
 import ../rules/split { deal }
 import ../state/examples { Example }
+import ../testing/driver { add_knot, hold, move_knot, open_with, toggle_row }
+import ../testing/numerals { number }
+import ../testing/plots { drawn, knot_x, shows_fit }
+import ../testing/readouts { fitted }
+import ../testing/samples {
+  corner_at, drifting_clock, noisy_valley, valley, with_far_off_x, with_missing_timestamp,
+}
+import ../testing/textbook { fitting_errors, typical, withheld_errors }
 import ../text/numbers { figure }
 
 with test_tabs

@@ -1,11 +1,10 @@
 import test_tabs { BrowserTab, css }
-import ../helpers {
-  add_knot, are_near, corner_at, drawn, hold, knot_x, noisy_valley, open_with, point_at_x,
-  shows_fit, typical, withheld_errors,
-}
 import ../rules/curve { Point }
-import ../rules/reference { points_of, predict }
 import ../rules/split { deal }
+import ../testing/driver { add_knot, hold, open_with, point_at_x }
+import ../testing/plots { are_near, drawn, knot_x, shows_fit }
+import ../testing/samples { corner_at, noisy_valley, points_of }
+import ../testing/textbook { predict, typical, withheld_errors }
 import ../text/numbers { figure }
 
 with test_tabs

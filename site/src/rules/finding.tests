@@ -1,10 +1,9 @@
 import random
-import ../helpers { corner_at, noisy_valley }
+import ../testing/samples { corner_at, noisy_valley, points_of }
 import ./curve { Point }
 import ./hunt { Question, hunt_through }
 import ./model { Joint, Knot, Model, Shape }
 import ./probe { Probe, probe_for }
-import ./reference { points_of }
 import ./round { cross_validate }
 import ./score { Verdict }
 import ./split { Row, deal }

@@ -1,7 +1,8 @@
 import random
+import ../testing/samples { points_of, scatter }
+import ../testing/textbook { predict }
+import ../testing/uneven { closeness, draw_uneven, true_fit }
 import ./model { Joint, Knot }
-import ./reference { points_of, predict, scatter }
-import ./uneven { closeness, draw_uneven, true_fit }
 
 const one_corner = Model { shape: :straight, knots: [Knot { id: 0, x: 2.0 }] }
 

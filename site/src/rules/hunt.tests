@@ -1,7 +1,7 @@
-import ../helpers { typical }
+import ../testing/samples { scatter }
+import ../testing/textbook { predict, typical }
 import ./curve { Point }
 import ./model { Joint, Knot, Model, Shape }
-import ./reference { predict, scatter }
 import ./split { deal }
 
 pub fn hunt_through(question: Question) -> Luck {

@@ -1,6 +1,7 @@
+import ../testing/samples { points_of, scatter }
+import ../testing/textbook { predict }
 import ./curve { Point }
 import ./model { Knot, Shape }
-import ./reference { points_of, predict, scatter }
 import ./split { deal }
 
 test "a series has the real xs and folds, and each row's fresh part with one sign or the other" (

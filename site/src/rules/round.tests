@@ -1,5 +1,6 @@
+import ../testing/samples { points_of, scatter }
+import ../testing/textbook { predict }
 import ./model { Joint, Knot, Shape }
-import ./reference { points_of, predict, scatter }
 import ./split { deal }
 
 test "each error is from a textbook fit to the other folds" (

@@ -1,4 +1,4 @@
-import ./reference { scatter }
+import ../testing/samples { scatter }
 
 test "each five neighbors are in five different folds" (seed: u16) {
   rows = deal(scatter(seed), seed).sorted_by(row => row.point.x)

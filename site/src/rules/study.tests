@@ -1,7 +1,7 @@
 import random
+import ../testing/samples { scatter }
 import ./curve { Point }
 import ./model { Joint, Knot, Shape }
-import ./reference { scatter }
 import ./split { deal }
 
 fn corners_at(xs: [F64]) -> Model {

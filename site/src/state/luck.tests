@@ -1,9 +1,10 @@
 // How long a result or a running test lasts.
 import test_tabs { BrowserTab, becomes_true, css, wait }
-import ../helpers {
-  knot_x, luck_button, luck_count, move_knot, noisy_valley, open_with, test_luck, toggle_row,
-}
 import ../rules/curve { Point }
+import ../testing/driver { luck_button, move_knot, open_with, test_luck, toggle_row }
+import ../testing/plots { knot_x }
+import ../testing/readouts { luck_count }
+import ../testing/samples { noisy_valley }
 
 with test_tabs
 

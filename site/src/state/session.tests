@@ -1,11 +1,11 @@
 import json
 import random
 import test_tabs { css, open_tab }
-import ../helpers {
-  add_knot, card, corner_at, hold, knot_x, noisy_valley, open_with, open_with_stray, point_at_x,
-  shows_fit, ticked_rows, toggle_row, valley, with_missing_timestamp,
-}
 import ../rules/curve { Point }
+import ../testing/driver { add_knot, hold, open_with, open_with_stray, point_at_x, toggle_row }
+import ../testing/plots { knot_x, shows_fit }
+import ../testing/readouts { card, ticked_rows }
+import ../testing/samples { corner_at, noisy_valley, valley, with_missing_timestamp }
 import ../text/reading { Dataset }
 
 with test_tabs

@@ -1,9 +1,9 @@
 import json
 import random
-import ../helpers { corner_at, typical, with_stray }
 import ../rules/curve { Point }
 import ../rules/model { Shape }
-import ../rules/reference { predict, scatter }
+import ../testing/samples { corner_at, scatter, with_stray }
+import ../testing/textbook { predict, typical }
 
 fn setup_of(points: [Point], model: Model, shuffle: Int, ignored: [Int]) -> Setup {
   Setup { dataset: Frozen.of(Dataset { points }), model, shuffle, ignored: Set.of(ignored) }

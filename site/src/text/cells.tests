@@ -1,5 +1,5 @@
 import random
-import ../helpers { number }
+import ../testing/numerals { number }
 
 test "a figure has the usual digits, unless its row needs more" {
   cells = Cells { withheld_error: 3.4, allowance: 0.03, noise: 4e-8 }

@@ -1,12 +1,11 @@
 import random
-import ../helpers { with_missing_timestamp }
 import ../rules/curve { Point }
 import ../rules/fit { fit }
 import ../rules/model { Joint, Knot, Model, Shape }
-import ../rules/reference { scatter }
 import ../rules/split { deal }
-import ../rules/uneven { closeness, draw_uneven }
-import ./calculator { calculate }
+import ../testing/calculator { calculate }
+import ../testing/samples { scatter, with_missing_timestamp }
+import ../testing/uneven { closeness, draw_uneven }
 import ./numbers { rounded }
 import ./reading { read_pairs }
 

@@ -2,8 +2,8 @@
 // this works in whole numbers of any size, and rounds only the answer.
 import big { Integer }
 import random
-import ./curve { Point }
-import ./model { Joint, Knot, Model, Shape }
+import ../rules/curve { Point }
+import ../rules/model { Joint, Knot, Model, Shape }
 
 // Whole xs from left to right, in clumps and strays that are up to ten to the `most` apart.
 fn draw_xs(edit rng: random.Rng, most: Int) -> List<F64> {

@@ -1,6 +1,6 @@
 // Works out a written formula from its text alone, as the program or the person that it's for
 // would. It shares no code with the writer, and takes only what's valid in the language at hand.
-import ./formula { Language }
+import ../text/formula { Language }
 
 // In math, a product has no sign, and a power's raised digits are first put after a ↑.
 table Dialect | variable: Str | times: Str | raise: Str | choose: Str? {
