@@ -1,7 +1,7 @@
-import test_tabs { becomes_true, css, open_tab, wait }
+import test_tabs { css, open_tab, wait }
 import ./rules/curve { Point }
 import ./state/examples { Example }
-import ./testing/driver { add_knot, hold, open_with }
+import ./testing/driver { add_knot, add_offered_knot, hold, move_knot, open_with }
 import ./testing/plots { are_near, drawn, knot_x, x_axis }
 import ./testing/samples { noisy_valley }
 import ./testing/textbook { predict }
@@ -23,8 +23,7 @@ test "the page opens on an example, with its points and their least-squares line
 test "once the example's first knot is on the true corner, its second isn't earned" {
   tab = open_tab("/")
   expect tab.texts(css(".verdict")) == ["Useful", "Too close to call"]
-  tab.type("Position of A", "44")
-  tab.press("enter")
+  move_knot(tab, "A", 44.0)
   expect tab.texts(css(".verdict")) == ["Useful", "Not earned"]
   tab.click("Reveal the truth")
   expect tab.is_visible("The true trend has one corner, at week 44. Any other bend is noise.")
@@ -64,8 +63,7 @@ test "awkward data never puts nonsense on the page" {
   )
   tab = open_with(noisy_valley()
     .map(point => Point { x: point.x * x_step, y: y_level + point.y * y_step }))
-  expect becomes_true(1s, () => tab.is_enabled(css(".lowest")))
-  tab.click(css(".lowest"))
+  add_offered_knot(tab)
   tab.click("Cubic")
   tab.click("Show the table")
   tab.click("Fold 5")

@@ -1,7 +1,7 @@
 import test_tabs
 import ../testing/driver { add_knot, hold, open_with }
 import ../testing/plots { are_near, drawn }
-import ../testing/samples { corner_at, noisy_valley }
+import ../testing/samples { corners_at, dealt, noisy_valley }
 import ../testing/textbook { fitting_errors, withheld_errors }
 
 fn plotted(errors: [F64]) -> List<Point> {
@@ -15,14 +15,14 @@ test "both kinds of leftover error are the textbook's, and follow a drag" with t
   hold(tab, 8.0, 15.0)
   expect are_near(
     drawn(tab, "#errors", ".dots").reversed(),
-    plotted(fitting_errors(points, corner_at(15.0))),
+    plotted(fitting_errors(points, corners_at([15.0]))),
     0.05,
   )
   tab.pointer_up()
   tab.click("Withheld")
   expect are_near(
     drawn(tab, "#errors", ".dots").reversed(),
-    plotted(withheld_errors(points, corner_at(15.0))),
+    plotted(withheld_errors(dealt(points), corners_at([15.0]))),
     0.05,
   )
 }

@@ -2,7 +2,7 @@ import test_tabs { BrowserTab, css }
 import ../rules/curve { Point }
 import ../testing/driver { add_knot, hold, open_with, point_at_x }
 import ../testing/plots { knot_x, shows_fit, x_axis }
-import ../testing/samples { corner_at, noisy_valley, valley }
+import ../testing/samples { corners_at, noisy_valley, valley }
 
 with test_tabs
 
@@ -14,9 +14,9 @@ fn with_knot_at(x: F64) -> BrowserTab {
 
 test "the line is refitted during a drag, and stays once it's over" {
   tab = with_knot_at(10.0)
-  expect shows_fit(tab, ".trend", valley(), corner_at(10.0))
+  expect shows_fit(tab, ".trend", valley(), corners_at([10.0]))
   hold(tab, 10.0, 25.5)
-  expect shows_fit(tab, ".trend", valley(), corner_at(25.5))
+  expect shows_fit(tab, ".trend", valley(), corners_at([25.5]))
   tab.pointer_up()
   point_at_x(tab, 25.7)
   expect knot_x(tab, "A") == 25.5 and tab.count(css(".knot")) == 1
@@ -52,7 +52,7 @@ test "Escape puts a dragged knot back for good" {
   tab.press("escape")
   point_at_x(tab, 30.0)
   tab.pointer_up()
-  expect shows_fit(tab, ".trend", valley(), corner_at(10.0))
+  expect shows_fit(tab, ".trend", valley(), corners_at([10.0]))
 }
 
 test "so does a touch that's interrupted" {
@@ -82,9 +82,9 @@ test "a thirteenth knot is turned down" {
 test "the dashed line is the fit without the selected knot" {
   tab = with_knot_at(10.0)
   add_knot(tab, 25.0)
-  expect shows_fit(tab, ".ghost-line", valley(), corner_at(10.0))
+  expect shows_fit(tab, ".ghost-line", valley(), corners_at([10.0]))
   tab.focus(css("[aria-label='Knot A']"))
-  expect shows_fit(tab, ".ghost-line", valley(), corner_at(25.0))
+  expect shows_fit(tab, ".ghost-line", valley(), corners_at([25.0]))
 }
 
 test "a second finger takes over, and the first knot stays where it was left" {

@@ -8,7 +8,7 @@ import ../testing/driver {
 import ../testing/numerals { number }
 import ../testing/plots { drawn, knot_x, y_axis }
 import ../testing/readouts { luck_count }
-import ../testing/samples { corner_at, noisy_valley, valley, with_stray }
+import ../testing/samples { corners_at, dealt, noisy_valley, valley, with_stray }
 import ../testing/textbook { typical, withheld_errors }
 import ../text/numbers { figure }
 import ../text/reading { Dataset }
@@ -20,13 +20,14 @@ test "the plot has the textbook's withheld error at each place, on the current s
   add_knot(tab, 10.0)
   tab.click("Reshuffle")
   wait(1s)
-  without = typical(withheld_errors(noisy_valley(), Model { shape: :straight }, shuffle: 2))
+  without = typical(withheld_errors(dealt(noisy_valley(), shuffle: 2), Model { shape: :straight }))
   expect tab.texts(css(".level")) == ["{figure(without)} without it"]
 
   profile = drawn(tab, "#survey", ".profile")
   expect profile.size > 100
   for i in 0..profile.size by 20 {
-    errors = withheld_errors(noisy_valley(), corner_at(profile[i].x.round_to(1)), shuffle: 2)
+    errors =
+      withheld_errors(dealt(noisy_valley(), shuffle: 2), corners_at([profile[i].x.round_to(1)]))
     expect profile[i].y.is_near(typical(errors), 0.02)
   }
 }
@@ -42,7 +43,8 @@ test "the plot follows a tick, and has the textbook's withheld error on the othe
   profile = drawn(tab, "#survey", ".profile")
   expect profile.size > 100
   for i in 0..profile.size by 20 {
-    errors = withheld_errors(with_stray(), corner_at(profile[i].x.round_to(1)), ignored: [22])
+    errors =
+      withheld_errors(dealt(with_stray(), ignored: [22]), corners_at([profile[i].x.round_to(1)]))
     expect profile[i].y.is_near(typical(errors), 0.02)
   }
 }
@@ -81,7 +83,7 @@ test "a new knot is offered just when some place has room, however the xs are sp
   var rng = random.new(size)
   points = List.filled_by(size, _ => Point { x: (8.0 * rng.normal()).exp(), y: rng.normal() })
   dataset = Frozen.of(Dataset { points })
-  has_room = points.any(point => Setup { dataset, model: corner_at(point.x) }.refusal() is none)
+  has_room = points.any(point => Setup { dataset, model: corners_at([point.x]) }.refusal() is none)
   tab = open_with(points)
   wait(1s)
   expect tab.is_enabled(css(".lowest")) == has_room
@@ -110,7 +112,7 @@ test "a tested knot's map has the level that it must get under, which a drag doe
   tab.pointer_up()
   for x in 10..=18 {
     move_knot(tab, "A", F64(x))
-    is_under = typical(withheld_errors(noisy_valley(), corner_at(F64(x)))) < level
+    is_under = typical(withheld_errors(dealt(noisy_valley()), corners_at([F64(x)]))) < level
     expect luck_count(tab, "A") is some(count) and (count <= 4) == is_under
   }
 

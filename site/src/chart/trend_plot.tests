@@ -4,7 +4,7 @@ import ../rules/split { deal }
 import ../testing/driver { open_with_stray, toggle_row }
 import ../testing/numerals { number }
 import ../testing/plots { are_near, drawn, shows_fit, x_axis, y_axis }
-import ../testing/samples { corner_at, with_stray }
+import ../testing/samples { corners_at, with_stray }
 import ../testing/textbook { fitting_errors }
 
 with test_tabs
@@ -27,10 +27,10 @@ test "an ignored row is a hollow dot with no bar, both lines leave it out, and t
   expect others.size == 40 and are_near(drawn(tab, "#trend", ".dots"), others, 0.1)
   expect tab.count(css(".hollow-dot")) == 1
   expect are_near([hollow_dot(tab)], [with_stray()[row - 1]], 0.1)
-  expect shows_fit(tab, ".trend", others, corner_at(20.0))
+  expect shows_fit(tab, ".trend", others, corners_at([20.0]))
   expect shows_fit(tab, ".ghost-line", others, Model { shape: :straight })
 
-  errors = fitting_errors(others, corner_at(20.0))
+  errors = fitting_errors(others, corners_at([20.0]))
   tips = List.filled_by(40, i => Point { x: others[i].x, y: errors[i] })
   expect are_near(drawn(tab, "#errors", ".dots"), tips, 0.3)
   bars = ["above", "below"].map(side => tab.attribute(css(".stems.{side}"), "d") else "")
@@ -46,7 +46,7 @@ test "an ignored row is withheld with no fold, and is in no fold's line" {
     withheld = rows.filter(row => row.fold == fold).map(row => row.point)
     others = rows.filter(row => row.fold != fold).map(row => row.point)
     expect are_near(drawn(tab, "#trend", ".withheld-dots"), withheld, 0.1)
-    expect shows_fit(tab, ".fold-line", others, corner_at(20.0))
+    expect shows_fit(tab, ".fold-line", others, corners_at([20.0]))
     expect tab.has_text(
       css(".fold-note"),
       "{others.size} rows. It misses the {withheld.size} purple",

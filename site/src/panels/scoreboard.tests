@@ -1,14 +1,14 @@
-import test_tabs { BrowserTab, becomes_true, css, open_tab, wait }
+import test_tabs { BrowserTab, css, open_tab, wait }
 import ../rules/curve { Point }
 import ../rules/model { Knot, Model }
 import ../rules/split { deal }
 import ../state/examples { Example }
-import ../testing/driver { add_knot, hold, move_knot, open_with, toggle_row }
+import ../testing/driver { add_knot, add_offered_knot, hold, move_knot, open_with, toggle_row }
 import ../testing/numerals { number }
 import ../testing/plots { drawn, knot_x, shows_fit }
 import ../testing/readouts { fitted }
 import ../testing/samples {
-  corner_at, drifting_clock, noisy_valley, valley, with_far_off_x, with_missing_timestamp,
+  corners_at, dealt, drifting_clock, noisy_valley, valley, with_far_off_x, with_missing_timestamp,
 }
 import ../testing/textbook { fitting_errors, typical, withheld_errors }
 import ../text/numbers { figure }
@@ -20,9 +20,9 @@ test "the figures are the textbook's, even in the middle of a drag" {
   tab = open_with(points)
   add_knot(tab, 8.0)
   hold(tab, 8.0, 19.0)
-  with_knot = typical(withheld_errors(points, corner_at(19.0)))
-  without = typical(withheld_errors(points, Model { shape: :straight }))
-  fitting = typical(fitting_errors(points, corner_at(19.0)))
+  with_knot = typical(withheld_errors(dealt(points), corners_at([19.0])))
+  without = typical(withheld_errors(dealt(points), Model { shape: :straight }))
+  fitting = typical(fitting_errors(points, corners_at([19.0])))
   expect tab.texts(css(".total")) == [figure(with_knot), figure(fitting)]
   expect tab.texts(css(".comparison > div"))
     == ["Without it {figure(without)}", "With it {figure(with_knot)}", "Folds helped 5 of 5"]
@@ -34,10 +34,10 @@ test "each card has its own knot's figures, and one that's too close to call say
   setup = Example.sign_ups.setup()
   (points, model) = (setup.dataset.points, setup.model)
   rows = deal(points, 1)
-  with_both = withheld_errors(points, model)
+  with_both = withheld_errors(rows, model)
   tab = open_tab("/")
   for i, (card, doubt) in [(".useful", ""), (".unclear", ", which could be luck")] {
-    without = withheld_errors(points, Model { ..model, knots: [model.knots[1 - i]] })
+    without = withheld_errors(rows, Model { ..model, knots: [model.knots[1 - i]] })
     var gains = List.filled(5, 0.0)
     for at, row in rows {
       gains[row.fold] += without[at].powi(2) - with_both[at].powi(2)
@@ -64,7 +64,7 @@ test "a knot that only fits noise isn't earned, and can be removed" {
   expect tab.texts(css(".knot .tag")) == ["Not earned"]
   expect tab.texts(css(".reason"))[1].starts_with("It raises the withheld error by")
   tab.click("Remove B")
-  expect shows_fit(tab, ".trend", noisy_valley(), corner_at(20.0))
+  expect shows_fit(tab, ".trend", noisy_valley(), corners_at([20.0]))
 }
 
 test "once the fit is exact, another knot changes nothing" {
@@ -86,7 +86,7 @@ test "making a knot smooth curves straight pieces, and says so" {
   tab.click("Cubic")
   expect shows_fit(tab, ".trend", valley(), Model { shape: :cubic, knots: smooth })
   tab.click("Sharp")
-  expect shows_fit(tab, ".trend", valley(), Model { ..corner_at(15.0), shape: :cubic })
+  expect shows_fit(tab, ".trend", valley(), Model { ..corners_at([15.0]), shape: :cubic })
 }
 
 test "a typed position or a shape that leaves too few points is refused" {
@@ -101,7 +101,7 @@ test "a typed position or a shape that leaves too few points is refused" {
   expect tab.has_text(css(".notice"), "Too few points from 500 on.")
   tab.click("Cubic")
   expect tab.has_text(css(".notice"), "Too few points before 2.25. A cubic piece needs 4")
-  expect shows_fit(tab, ".trend", valley(), corner_at(2.25))
+  expect shows_fit(tab, ".trend", valley(), corners_at([2.25]))
 }
 
 test "a typed position that isn't a finite number leaves the knot where it was" {
@@ -109,11 +109,6 @@ test "a typed position that isn't a finite number leaves the knot where it was" 
   tab.type("Position of A", each("", "NaN", "-Infinity", "1e999"))
   tab.press("enter")
   expect tab.texts(css(".knot .place")) == ["39", "82"]
-}
-
-fn add_offered_knot(tab: BrowserTab) {
-  expect becomes_true(1s, () => tab.is_enabled(css(".lowest")))
-  tab.click(css(".lowest"))
 }
 
 test "cubics on an exact line earn no knot, even with one far-off x" {

@@ -3,7 +3,7 @@ import ../rules/curve { Point }
 import ../rules/split { deal }
 import ../testing/driver { add_knot, hold, open_with, point_at_x }
 import ../testing/plots { are_near, drawn, knot_x, shows_fit }
-import ../testing/samples { corner_at, noisy_valley, points_of }
+import ../testing/samples { corners_at, dealt, noisy_valley, points_of }
 import ../testing/textbook { predict, typical, withheld_errors }
 import ../text/numbers { figure }
 
@@ -28,10 +28,11 @@ test "a fold's line and its error come from the other rows" {
   tab.click("Fold 2")
   xs = purple_points(tab).map(point => point.x.round())
   others = noisy_valley().filter(point => not xs.has(point.x))
-  expect shows_fit(tab, ".fold-line", others, corner_at(20.0))
+  expect shows_fit(tab, ".fold-line", others, corners_at([20.0]))
 
   purple = noisy_valley().filter(point => xs.has(point.x))
-  error = figure(typical(purple.map(point => point.y - predict(others, corner_at(20.0), point.x))))
+  error =
+    figure(typical(purple.map(point => point.y - predict(others, corners_at([20.0]), point.x))))
   expect tab.has_text(
     css(".fold-note"),
     "{others.size} rows. It misses the {xs.size} purple ones by {error}.",
@@ -50,7 +51,7 @@ test "the split holds still in a drag, and a reshuffle ends the drag" {
   point_at_x(tab, 30.0)
   tab.pointer_up()
   expect purple_points(tab) != before and knot_x(tab, "A") == 22.0
-  error = typical(withheld_errors(noisy_valley(), corner_at(22.0), shuffle: 2))
+  error = typical(withheld_errors(dealt(noisy_valley(), shuffle: 2), corners_at([22.0])))
   expect tab.is_visible("Split no. 2") and tab.texts(css(".total"))[0] == figure(error)
 }
 

@@ -1,23 +1,23 @@
 import random
-import ../testing/samples { corner_at, noisy_valley, points_of }
+import ../testing/samples { corners_at, noisy_valley, points_of, sharp_probe }
 import ./curve { Point }
 import ./hunt { Question, hunt_through }
 import ./model { Joint, Knot, Model, Shape }
-import ./probe { Probe, probe_for }
+import ./probe { probe_for }
 import ./round { cross_validate }
 import ./score { Verdict }
 import ./split { Row, deal }
 
-const corner = Probe { id: 0, joint: :sharp, others: Model { shape: :straight } }
-
-fn luck_of(rows: [Row]) -> Luck { hunt_through(Question { rows, shuffle: 1, probe: corner }) }
+fn luck_of(rows: [Row]) -> Luck {
+  hunt_through(Question { rows, shuffle: 1, probe: sharp_probe })
+}
 
 test "the count is 4 or less just where the withheld error is under the level" {
   rows = deal(noisy_valley(), 1)
   luck = luck_of(rows)
   var counts = Set<Int>()
   for step in 300..=3700 {
-    score = Study(rows, corner_at(F64(step) / 100.0)).scores[0]
+    score = Study(rows, corners_at([F64(step) / 100.0])).scores[0]
     found = weigh(score, luck)
     expect (found.count <= 4) == (score.error_with < found.level)
     expect found.count
@@ -30,7 +30,7 @@ test "the count is 4 or less just where the withheld error is under the level" {
 
 test "only Useful changes, and only at a count of 5 or more" (verdict: Verdict) {
   (count, is_lucky) = each((0, false), (4, false), (5, true), (99, true))
-  score = Score { ..Study(deal(noisy_valley(), 1), corner_at(20.0)).scores[0], verdict }
+  score = Score { ..Study(deal(noisy_valley(), 1), corners_at([20.0])).scores[0], verdict }
   expect after_test(score, none) == score
   expect after_test(score, Finding { count, streak: 0.0, level: 1.0 })
     == Score { ..score, verdict: if is_lucky and verdict == :useful { :unclear } else { verdict } }
@@ -38,7 +38,7 @@ test "only Useful changes, and only at a count of 5 or more" (verdict: Verdict) 
 
 test "a result speaks only for its own knot, and only while it's up to date" {
   rows = deal(noisy_valley(), 1)
-  model = corner_at(20.0).placing(Knot { id: 1, x: 30.0 })
+  model = corners_at([20.0]).placing(Knot { id: 1, x: 30.0 })
   luck = hunt_through(Question { rows, shuffle: 1, probe: probe_for(model.knots[1], model) })
   study = Study(rows, model)
   expect study.scores.map(score => finding_for(score, study, 1, [luck]) is none) == [true, false]
@@ -47,8 +47,8 @@ test "a result speaks only for its own knot, and only while it's up to date" {
 }
 
 fn at_best_place(rows: [Row]) -> Score {
-  best = corner.places(rows).min_by(x => cross_validate(rows, corner_at(x)).error())
-  Study(rows, corner_at(best else panic("there's no place"))).scores[0]
+  best = sharp_probe.places(rows).min_by(x => cross_validate(rows, corners_at([x])).error())
+  Study(rows, corners_at([best else panic("there's no place")])).scores[0]
 }
 
 test "a series that's the real one again matches it, whatever the units" {

@@ -1,10 +1,8 @@
 import random
-import ../testing/samples { points_of, scatter }
+import ../testing/samples { corners_at, points_of, scatter }
 import ../testing/textbook { predict }
 import ../testing/uneven { closeness, draw_uneven, true_fit }
 import ./model { Joint, Knot }
-
-const one_corner = Model { shape: :straight, knots: [Knot { id: 0, x: 2.0 }] }
 
 test "the fit matches the textbook's" (seed: u16, shape: Shape, left: Joint, right: Joint?) {
   var model = Model { shape, knots: [Knot { id: 0, x: -0.3, joint: left }] }
@@ -27,24 +25,26 @@ test "timestamps and huge ys lose nothing that matters" (seed: u16, shape: Shape
 }
 
 test "two points on each side are just enough for straight pieces" {
-  curve = fit(points_of([(0.0, 4.0), (1.0, 2.0), (2.0, 0.0), (3.0, 5.0)]), one_corner)
+  curve = fit(points_of([(0.0, 4.0), (1.0, 2.0), (2.0, 0.0), (3.0, 5.0)]), corners_at([2.0]))
   expect [0.5, 2.0, 4.0].map(x => curve.at(x).round_to(9)) == [3.0, 0.0, 10.0]
 }
 
 test "points that share an x count once" {
   points = points_of([(0.0, 4.0), (1.0, 2.0), (3.0, 0.0), (3.0, 5.0), (3.0, 6.0)])
-  expect fit(points, one_corner) fails :too_few_points(Stretch { from: some(_), to: none }, _)
+  expect fit(points, corners_at([2.0])) fails :too_few_points(
+    Stretch { from: some(_), to: none },
+    _,
+  )
 }
 
 test "no points, knots on top of each other and knots out of order are all refused" {
   expect fit([], Model { shape: :straight }) fails :too_few_points(_, _)
-  knots: List<Knot> = [Knot { id: 0, x: 0.2 }, Knot { id: 1, x: each(0.2, -0.2, 7.0) }]
-  expect fit(scatter(1), Model { shape: :straight, knots }) fails :too_few_points(_, _)
+  expect fit(scatter(1), corners_at([0.2, each(0.2, -0.2, 7.0)])) fails :too_few_points(_, _)
 }
 
 test "a knot or an x that isn't a number is refused" {
   nowhere = F64.nan()
-  model = Model { shape: :straight, knots: [Knot { id: 0, x: 0.0 }] }
+  model = corners_at([0.0])
   expect fit(scatter(1), model.placing(Knot { id: 0, x: nowhere })) fails :too_few_points(_, _)
   expect fit(scatter(1) + [Point { x: nowhere, y: 1.0 }], model) fails :overflow
 }

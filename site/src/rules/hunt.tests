@@ -1,5 +1,5 @@
-import ../testing/samples { scatter }
-import ../testing/textbook { predict, typical }
+import ../testing/samples { scatter, sharp_probe }
+import ../testing/textbook { typical, withheld_errors }
 import ./curve { Point }
 import ./model { Joint, Knot, Model, Shape }
 import ./split { deal }
@@ -8,13 +8,6 @@ pub fn hunt_through(question: Question) -> Luck {
   var hunt = Hunt(question)
   for _ in 0..99 { hunt.try_next() }
   hunt.result() else panic("the hunt isn't over")
-}
-
-fn textbook_error(rows: [Row], model: Model) -> F64 {
-  typical(rows.map(row => {
-    others = rows.filter(other => other.fold != row.fold).map(other => other.point)
-    row.point.y - predict(others, model, row.point.x)
-  }))
 }
 
 test "each gain is the textbook's best in its own series, with this joint and the other knots" {
@@ -29,20 +22,18 @@ test "each gain is the textbook's best in its own series, with this joint and th
 
   for number in [0, 1, 50, 98] {
     series = recipe.series(3, number)
-    without = textbook_error(series, others)
+    without = typical(withheld_errors(series, others))
     gains = probe.places(rows).map(x => {
       model = Model { shape, knots: others.knots + [Knot { id: 1, x, joint }] }
-      (without - textbook_error(series, model)) / without
+      (without - typical(withheld_errors(series, model))) / without
     })
 
     expect luck.gains[number].is_near(gains.max() else panic("there's no place"), 1e-5)
   }
 }
 
-const corner = Probe { id: 0, joint: :sharp, others: Model { shape: :straight } }
-
 test "a hunt has no result until its last series" {
-  var hunt = Hunt(Question { rows: deal(scatter(1)[..12], 1), shuffle: 1, probe: corner })
+  var hunt = Hunt(Question { rows: deal(scatter(1)[..12], 1), shuffle: 1, probe: sharp_probe })
   for _ in 0..99 {
     expect hunt.result() is none
     hunt.try_next()
@@ -53,9 +44,9 @@ test "a hunt has no result until its last series" {
 
 test "a gain may be negative, and a series that lies on the line gains nothing" {
   line = List.filled_by(20, x => Point { x: F64(x), y: 0.1 * F64(x) + 0.7 })
-  expect best_gain(deal(line, 1), corner, [5.0, 10.0]) == 0.0
+  expect best_gain(deal(line, 1), sharp_probe, [5.0, 10.0]) == 0.0
   zigzag = line.map(point => Point { ..point, y: point.x.floor_mod(2.0) })
-  expect best_gain(deal(zigzag, 1), corner, [5.0, 10.0]) < 0.0
+  expect best_gain(deal(zigzag, 1), sharp_probe, [5.0, 10.0]) < 0.0
 }
 
 test "a question is about a study until something other than its knot's place changes" {

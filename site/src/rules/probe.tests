@@ -1,4 +1,5 @@
 import random
+import ../testing/samples { sharp_probe }
 import ./curve { Point }
 import ./model { Shape }
 import ./split { deal }
@@ -36,7 +37,7 @@ test "of more than forty places, forty are taken evenly, with the first and the 
   rows =
     List.filled_by(2 * (room + 3), i => Row { point: Point { x: F64(i / 2), y: 0.0 }, fold: i % 5 })
 
-  places = Probe { id: 0, joint: :sharp, others: Model { shape: :straight } }.places(rows)
+  places = sharp_probe.places(rows)
   expect places.size == min(room, 40)
   step = F64(room - 1) / F64(places.size - 1)
   for i, x in places { expect x == (2.0 + F64(i) * step).round() }

@@ -1,5 +1,5 @@
 import ../testing/samples { points_of, scatter }
-import ../testing/textbook { predict }
+import ../testing/textbook { withheld_errors }
 import ./model { Joint, Knot, Shape }
 import ./split { deal }
 
@@ -11,11 +11,7 @@ test "each error is from a textbook fit to the other folds" (
   rows = deal(scatter(seed), seed)
   model = Model { shape, knots: [Knot { id: 0, x: 0.1, joint }] }
   round = cross_validate(rows, model)
-  for i in 0..rows.size by 7 {
-    others = rows.filter(other => other.fold != rows[i].fold).map(other => other.point)
-    point = rows[i].point
-    expect round.errors[i].is_near(point.y - predict(others, model, point.x), 1e-6)
-  }
+  for i, error in withheld_errors(rows, model) { expect round.errors[i].is_near(error, 1e-6) }
 }
 
 test "a row's own y has no effect on its prediction" (seed: u16, shape: Shape, pick: u8) {

@@ -1,12 +1,8 @@
 import random
-import ../testing/samples { scatter }
+import ../testing/samples { corners_at, scatter }
 import ./curve { Point }
 import ./model { Joint, Knot, Shape }
 import ./split { deal }
-
-fn corners_at(xs: [F64]) -> Model {
-  Model { shape: :straight, knots: List.filled_by(xs.size, id => Knot { id, x: xs[id] }) }
-}
 
 fn noisy_rows(seed: Int, noise: F64, trend: fn(F64) -> F64) -> List<Row> {
   var rng = random.new(seed)

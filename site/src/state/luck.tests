@@ -1,18 +1,14 @@
 // How long a result or a running test lasts.
-import test_tabs { BrowserTab, becomes_true, css, wait }
+import test_tabs { BrowserTab, css, wait }
 import ../rules/curve { Point }
-import ../testing/driver { luck_button, move_knot, open_with, test_luck, toggle_row }
+import ../testing/driver {
+  add_offered_knot, luck_button, move_knot, open_with, test_luck, toggle_row,
+}
 import ../testing/plots { knot_x }
 import ../testing/readouts { luck_count }
 import ../testing/samples { noisy_valley }
 
 with test_tabs
-
-fn add_offered_knot(tab: BrowserTab) {
-  tab.click("New")
-  expect becomes_true(1s, () => tab.is_enabled(css(".lowest")))
-  tab.click(css(".lowest"))
-}
 
 // Few rows, to keep each hunt short.
 fn rows() -> List<Point> { noisy_valley()[10..38] }

@@ -5,7 +5,7 @@ import ../rules/curve { Point }
 import ../testing/driver { add_knot, hold, open_with, open_with_stray, point_at_x, toggle_row }
 import ../testing/plots { knot_x, shows_fit }
 import ../testing/readouts { card, ticked_rows }
-import ../testing/samples { corner_at, noisy_valley, valley, with_missing_timestamp }
+import ../testing/samples { corners_at, noisy_valley, valley, with_missing_timestamp }
 import ../text/reading { Dataset }
 
 with test_tabs
@@ -20,7 +20,7 @@ test "a whole drag is one step to undo, and a mere press or a refusal is none" {
   tab.pointer_up()
   add_knot(tab, 39.5)
   tab.click("Undo")
-  expect shows_fit(tab, ".trend", valley(), corner_at(10.0)) and tab.count(css(".notice")) == 0
+  expect shows_fit(tab, ".trend", valley(), corners_at([10.0])) and tab.count(css(".notice")) == 0
   tab.press("ctrl+shift+z")
   expect knot_x(tab, "A") == 25.0 and tab.is_disabled("Redo")
 }
@@ -61,7 +61,7 @@ test "undo brings back data that an example replaced, and a reload keeps it all"
   tab.click("Bends that aren't there")
   tab.click("Undo")
   tab.reload()
-  expect shows_fit(tab, ".trend", valley(), corner_at(10.0))
+  expect shows_fit(tab, ".trend", valley(), corners_at([10.0]))
   expect tab.is_visible("Split no. 2") and tab.texts(css(".total")) == totals
 }
 

@@ -1,5 +1,5 @@
 // Does to the page what a person would.
-import test_tabs { BrowserTab, css, open_tab, wait }
+import test_tabs { BrowserTab, becomes_true, css, open_tab, wait }
 import ../rules/curve { Point }
 import ./plots { x_axis }
 import ./readouts { luck_count }
@@ -27,6 +27,13 @@ pub fn add_knot(tab: BrowserTab, x: F64) {
   point_at_x(tab, x)
   tab.pointer_down()
   tab.pointer_up()
+}
+
+// Adds a knot where the map says that a new one would help most.
+pub fn add_offered_knot(tab: BrowserTab) {
+  tab.click("New")
+  expect becomes_true(1s, () => tab.is_enabled(css(".lowest")))
+  tab.click(css(".lowest"))
 }
 
 // Drags a knot, and doesn't let go.

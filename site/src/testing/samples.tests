@@ -2,6 +2,8 @@
 import random
 import ../rules/curve { Point }
 import ../rules/model { Knot, Model }
+import ../rules/probe { Probe }
+import ../rules/split { Row, deal }
 
 pub fn points_of(pairs: [(F64, F64)]) -> List<Point> { pairs.map(((x, y)) => Point { x, y }) }
 
@@ -58,4 +60,16 @@ pub fn drifting_clock() -> List<Point> {
   noisy_valley().map(point => Point { x: 3600.0 * point.x, y: 3600.0 * point.x + point.y / 100.0 })
 }
 
-pub fn corner_at(x: F64) -> Model { Model { shape: :straight, knots: [Knot { id: 0, x }] } }
+// The points in their folds, less those at the ignored positions. The page starts on split no. 1.
+pub fn dealt(points: [Point], shuffle: Int = 1, ignored: [Int] = []) -> List<Row> {
+  rows = deal(points, shuffle)
+  List.filled_by(rows.size, i => i).filter(i => not ignored.has(i)).map(i => rows[i])
+}
+
+// Straight pieces, with a sharp knot at each of these xs.
+pub fn corners_at(xs: [F64]) -> Model {
+  Model { shape: :straight, knots: List.filled_by(xs.size, id => Knot { id, x: xs[id] }) }
+}
+
+// The only knot between straight pieces, wherever it's tried.
+pub const sharp_probe = Probe { id: 0, joint: :sharp, others: Model { shape: :straight } }

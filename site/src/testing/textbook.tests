@@ -3,7 +3,7 @@
 // equations.
 import ../rules/curve { Point }
 import ../rules/model { Model }
-import ../rules/split { deal }
+import ../rules/split { Row }
 
 fn terms(model: Model, x: F64) -> List<F64> {
   degree = model.shape.degree
@@ -38,16 +38,8 @@ pub fn predict(points: [Point], model: Model, x: F64) -> F64 {
   List.filled_by(size, i => at_x[i] * rows[i][size] / rows[i][i]).sum()
 }
 
-// The textbook's withheld error for each row that isn't ignored, on the split that the page starts
-// with.
-pub fn withheld_errors(
-  points: [Point],
-  model: Model,
-  shuffle: Int = 1,
-  ignored: [Int] = [],
-) -> List<F64> {
-  dealt = deal(points, shuffle)
-  rows = List.filled_by(dealt.size, i => i).filter(i => not ignored.has(i)).map(i => dealt[i])
+// How far each row is above the line that's fitted to the other folds.
+pub fn withheld_errors(rows: [Row], model: Model) -> List<F64> {
   rows.map(row => {
     others = rows.filter(other => other.fold != row.fold).map(other => other.point)
     row.point.y - predict(others, model, row.point.x)
@@ -58,6 +50,7 @@ pub fn fitting_errors(points: [Point], model: Model) -> List<F64> {
   points.map(point => point.y - predict(points, model, point.x))
 }
 
+// The root mean square.
 pub fn typical(errors: [F64]) -> F64 {
   errors.sum(error => error.powi(2) / F64(errors.size)).sqrt()
 }
