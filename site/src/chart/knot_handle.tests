@@ -55,7 +55,7 @@ test "Escape puts a dragged knot back for good" {
   expect shows_fit(tab, ".trend", valley(), corners_at([10.0]))
 }
 
-test "so does a touch that's interrupted" {
+test "a touch that's interrupted puts a dragged knot back" {
   tab = with_knot_at(10.0)
   tab.finger_down(css("#trend"), x_axis(tab).pixel(10.0), 150.0)
   tab.finger_move(css("#trend"), x_axis(tab).pixel(25.0), 150.0)

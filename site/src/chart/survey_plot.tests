@@ -15,7 +15,7 @@ import ../text/reading { Dataset }
 
 with test_tabs
 
-test "the plot has the textbook's withheld error at each place, on the current split" {
+test "the map has the textbook's withheld error at each place, on the current split" {
   tab = open_with(noisy_valley())
   add_knot(tab, 10.0)
   tab.click("Reshuffle")
@@ -32,7 +32,7 @@ test "the plot has the textbook's withheld error at each place, on the current s
   }
 }
 
-test "the plot follows a tick, and has the textbook's withheld error on the other rows" {
+test "the map follows a tick, and has the textbook's withheld error on the other rows" {
   tab = open_with_stray()
   wait(1s)
   expect tab.texts(css(".level")) == ["17.32 without it"]

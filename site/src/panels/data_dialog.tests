@@ -344,7 +344,7 @@ test "a paste over a whole file drops the pick, whatever its line endings and le
   expect says(tab) == ["Comma", "5 rows: x from 1 to 5, y from 950 to 1350.", sales_warning]
 }
 
-test "picking the mark that was guessed ends the warning too" {
+test "picking the mark that was guessed ends the warning" {
   tab = dialog_with(sales)
   tab.click("Comma")
   expect says(tab) == ["Comma", "5 rows: x from 1 to 5, y from 950 to 1350."]

@@ -50,7 +50,7 @@ test "a mistyped year doesn't spoil any form of a cubic's formula" with test_tab
   )
 }
 
-test "nor does a missing timestamp" with test_tabs {
+test "a missing timestamp doesn't spoil any form of a cubic's formula" with test_tabs {
   tab = open_with(with_missing_timestamp(60.0))
   tab.click("Cubic")
   expect_forms_give(tab, [(0.0, 30.0), (1.7e9, 54.52), (1.7e9 + 2400.0, 34.99)], 0.05)

@@ -91,7 +91,7 @@ test "a tick that would leave a piece too few points is refused, with the reason
   expect tab.count(css(".knot")) == 0
 }
 
-test "an untick is refused too, if the rows would then be too extreme to fit" with test_tabs {
+test "an untick is refused if the rows would then be too extreme to fit" with test_tabs {
   tab = open_with(points_of([(0.0, 1e-70), (1.0, 1.0), (2.0, 0.0), (3.0, 0.0), (4.0, 0.0)]))
   for row in [1, 2, 1] { toggle_row(tab, row) }
   expect tab.is_checked("Ignore row 1") and tab.is_visible("The 5 rows, 2 ignored")
@@ -118,14 +118,14 @@ test "a mistyped year doesn't round the table to zeros" with test_tabs {
   expect figures_shown(tab)[1] == ["36.54", "14.46", "−0.12"]
 }
 
-test "nor does a far-off x beside a knot" with test_tabs {
+test "a far-off x beside a knot doesn't round the table to zeros" with test_tabs {
   tab = open_with(noisy_valley() + [Point { x: 9999.0, y: 30.0 }])
   add_knot(tab, 30.0)
   move_knot(tab, "A", 20.0)
   expect figures_shown(tab)[0] == ["47.72", "−1.72", "−6.04"]
 }
 
-test "nor does fast growth, in its early rows" with test_tabs {
+test "fast growth doesn't round the table's early rows to zeros" with test_tabs {
   tab = open_with(List.filled_by(41, i => Point {
     x: F64(1980 + i),
     y: (100.0 * F64(1.5).powi(i)).round(),

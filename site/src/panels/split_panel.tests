@@ -1,43 +1,12 @@
-import test_tabs { BrowserTab, css }
-import ../rules/curve { Point }
+import test_tabs { css }
 import ../rules/split { deal }
 import ../testing/driver { add_knot, hold, open_with, point_at_x }
-import ../testing/plots { are_near, drawn, knot_x, shows_fit }
+import ../testing/plots { knot_x, purple_points }
 import ../testing/samples { corners_at, dealt, noisy_valley, points_of }
-import ../testing/textbook { predict, typical, withheld_errors }
+import ../testing/textbook { typical, withheld_errors }
 import ../text/numbers { figure }
 
 with test_tabs
-
-fn purple_points(tab: BrowserTab) -> List<Point> { drawn(tab, "#trend", ".withheld-dots") }
-
-test "between them, the five folds show every row once" {
-  tab = open_with(noisy_valley())
-  var shown = List<Point>()
-  for fold in 1..=5 {
-    tab.click("Fold {fold}")
-    shown.append(purple_points(tab))
-  }
-
-  expect are_near(shown.sorted_by(point => point.x), noisy_valley(), 0.05)
-}
-
-test "a fold's line and its error come from the other rows" {
-  tab = open_with(noisy_valley())
-  add_knot(tab, 20.0)
-  tab.click("Fold 2")
-  xs = purple_points(tab).map(point => point.x.round())
-  others = noisy_valley().filter(point => not xs.has(point.x))
-  expect shows_fit(tab, ".fold-line", others, corners_at([20.0]))
-
-  purple = noisy_valley().filter(point => xs.has(point.x))
-  error =
-    figure(typical(purple.map(point => point.y - predict(others, corners_at([20.0]), point.x))))
-  expect tab.has_text(
-    css(".fold-note"),
-    "{others.size} rows. It misses the {xs.size} purple ones by {error}.",
-  )
-}
 
 test "the split holds still in a drag, and a reshuffle ends the drag" {
   tab = open_with(noisy_valley())
@@ -85,10 +54,6 @@ test "a reshuffle skips a split that would withhold both of the rows at one x to
     tab.click("Reshuffle")
     expect tab.is_visible("Split no. {number}")
   }
-}
-
-test "with three rows, two folds are empty" {
-  expect open_with(noisy_valley()[..3]).count(css(".folds :disabled")) == 2
 }
 
 test "a reshuffle that finds no split says so, changes nothing and is no step to undo" {

@@ -28,7 +28,7 @@ test "the count is 4 or less just where the withheld error is under the level" {
   expect counts.has(4) and counts.has(5)
 }
 
-test "only Useful changes, and only at a count of 5 or more" (verdict: Verdict) {
+test "luck changes only Useful, and only at a count of 5 or more" (verdict: Verdict) {
   (count, is_lucky) = each((0, false), (4, false), (5, true), (99, true))
   score = Score { ..Study(deal(noisy_valley(), 1), corners_at([20.0])).scores[0], verdict }
   expect after_test(score, none) == score

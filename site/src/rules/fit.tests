@@ -77,7 +77,10 @@ test "however the xs are spread, a line is close to the true one, or is refused 
 }
 
 // This is where joining the pieces loses most.
-test "so is one with a smooth knot halfway between two bursts of rows" (seed: u16, joint: Joint) {
+test "a smooth knot between two bursts of rows is fitted closely, or refused" (
+  seed: u16,
+  joint: Joint,
+) {
   far = each(999_000.0, 4e6, 1e8, 1e12)
   var rng = random.new(seed)
   xs = List.filled_by(4 + rng.below(2), i => F64(i)) + List.filled_by(10, i => far + F64(i))
@@ -90,7 +93,7 @@ test "so is one with a smooth knot halfway between two bursts of rows" (seed: u1
   expect_true_or_extreme(points, Model { shape: :cubic, knots })
 }
 
-test "as many smooth knots as there can be, with just enough points, are fitted too" (seed: u16) {
+test "twelve smooth knots with just enough points are fitted closely" (seed: u16) {
   var rng = random.new(seed)
   points = List.filled_by(52, i => Point { x: F64(10 * i), y: rng.normal() })
   knots =

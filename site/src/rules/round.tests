@@ -35,7 +35,7 @@ test "with three points, each is predicted by the line through the other two" {
   expect round.error().is_near(F64(3).sqrt(), 1e-9)
 }
 
-test "a piece has to be determined while a fold is withheld too" {
+test "a round is refused if withholding a fold leaves a piece too few points" {
   rows = deal(points_of([(0.0, 0.0), (1.0, 1.0), (2.0, 4.0)]), 1)
   expect cross_validate(rows, Model { shape: :quadratic }) fails :too_few_points(_, _)
 }

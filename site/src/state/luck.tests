@@ -62,7 +62,7 @@ fn upset_a(tab: BrowserTab, upset: Upset) {
   }
 }
 
-test "any other change drops a result and stops a test, and undoing it brings back neither" {
+test "any change but moving the tested knot drops its result or test, and Undo brings back neither" {
   set_time_limit(120s)
   is_finished = each(true, false)
   tab = two_knots()

@@ -147,7 +147,7 @@ test "a save that's damaged or would be refused gives way to the other, and then
   expect knot_x(tab, "A") == 39.0 and tab.is_disabled("Undo")
 }
 
-test "so does one whose knots share a letter, since each would be scored without both" {
+test "a save whose knots share a letter is passed over, since each would be scored without both" {
   tab = open_tab("/")
   tab.click("Reshuffle")
   text = tab.stored(:local, "setup") else ""

@@ -27,6 +27,9 @@ pub fn drawn(tab: BrowserTab, plot: Str, path: Str) -> List<Point> {
   })
 }
 
+// The rows of the fold that's on show.
+pub fn purple_points(tab: BrowserTab) -> List<Point> { drawn(tab, "#trend", ".withheld-dots") }
+
 pub fn are_near(points: [Point], wanted: [Point], tolerance: F64) -> Bool {
   points.size == wanted.size and List.filled_by(points.size, i => i).all(i => {
     points[i].x.is_near(wanted[i].x, tolerance) and points[i].y.is_near(wanted[i].y, tolerance)

@@ -24,7 +24,7 @@ fn three_pieces(language: Language) -> Text {
   formula_for(points, Model { shape: :quadratic, knots }, language).write()
 }
 
-test "in each language" {
+test "a line of three pieces is written out in each language" {
   expect three_pieces(:math).lines() == [
     "y = 9 − 2(x + 4)   for x < 0",
     "y = 1 + 1x²   for 0 ≤ x < 4",

@@ -15,7 +15,7 @@ test "any pairs read back, however they're separated" (pairs: List<(i32, i32)>) 
   if between != ";" or read_pairs(text).doubt is none { expect pairs_in(text) == numbers }
 }
 
-test "commas inside numbers" {
+test "a comma inside a number groups thousands or marks decimals, as the text suggests" {
   expect pairs_in("1\t1,200\n2\t12,300.5") == [(1.0, 1200.0), (2.0, 12300.5)]
   expect pairs_in("1\t1,200\n2\t1,25") == [(1.0, 1.2), (2.0, 1.25)]
   expect pairs_in("1\t0,125") == [(1.0, 0.125)]
@@ -53,7 +53,7 @@ test "a number that can be read only one way is, however far down it comes" (dig
   expect pairs[plain_lines..] == [(2.0, factor * value)]
 }
 
-test "signs, exponents and padding" {
+test "signs and exponents are read, and empty cells at the end of a line are padding" {
   expect pairs_in("−1.5e3,+2,,\n,,,\n.5,3.,,") == [(-1500.0, 2.0), (0.5, 3.0)]
 }
 
@@ -77,7 +77,7 @@ test "each line that's left out is reported by its number" {
   ]
 }
 
-test "no text makes it panic" (text: Text) {
+test "reading any text gives finite numbers, and never panics" (text: Text) {
   expect read_pairs(text).dataset.points.all(point => point.x.is_finite() and point.y.is_finite())
 }
 
@@ -227,7 +227,7 @@ test "numbers are read as they were meant, or else the first that may not be is 
   }
 }
 
-test "an x can be in doubt too" {
+test "an x that each mark reads differently is in doubt, as a y would be" {
   expect read_pairs("1\t5\n2,500\t1,250").doubt
     == Doubt { written: "2,500", with_comma: 2.5, with_point: 2500.0 }
 }
