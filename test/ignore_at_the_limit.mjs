@@ -3,6 +3,7 @@
 // to be drawn whole, which it never is in the page tests.
 import assert from "node:assert/strict";
 import { openSite } from "./support/chromium.mjs";
+import { pasteAndAddKnot } from "./support/steps.mjs";
 
 const tab = await openSite();
 const box = "[aria-label='Ignore row 25000']";
@@ -46,22 +47,17 @@ try {
   const lines = Array.from({ length: 24_999 }, (_, x) => {
     return `${x}\t${Math.abs(x - 12_000) / 100 + ((x * x) % 101)}`;
   });
-  await tab.run((text) => navigator.clipboard.writeText(text), [...lines, "12000\t1e9"].join("\n"));
-  await tab.pressPaste();
-  await tab.until(() => document.querySelector("dialog .primary")?.disabled, false);
-  await tab.click("dialog .primary");
-  await tab.until(() => document.querySelector("dialog, .knot"), null);
-  await tab.click("#trend .blank");
+  await pasteAndAddKnot(tab, [...lines, "12000\t1e9"]);
   await tab.until(readPage, withStray);
 
-  console.log("ignoring it shows the bend, even after a reload");
+  console.log("ignoring the stray shows the bend, even after a reload");
   await scrollToLastRow();
   await tab.click(box);
   await tab.until(readPage, withoutStray);
   await load();
   assert.deepEqual(await tab.run(readPage), withoutStray);
 
-  console.log("unticking brings it back");
+  console.log("unticking the stray hides the bend again");
   await scrollToLastRow();
   await tab.click(box);
   await tab.until(readPage, withStray);

@@ -4,6 +4,7 @@
 import assert from "node:assert/strict";
 import { setTimeout as sleep } from "node:timers/promises";
 import { openSite } from "./support/chromium.mjs";
+import { pasteAndAddKnot } from "./support/steps.mjs";
 
 const tab = await openSite();
 const button = "[aria-label='Luck at A'] button";
@@ -46,12 +47,7 @@ try {
   const lines = Array.from({ length: 25_000 }, (_, x) => {
     return `${x}\t${Math.abs(x - 12_000) / 1000 + ((x * x) % 101)}`;
   });
-  await tab.run((text) => navigator.clipboard.writeText(text), lines.join("\n"));
-  await tab.pressPaste();
-  await tab.until(() => document.querySelector("dialog .primary")?.disabled, false);
-  await tab.click("dialog .primary");
-  await tab.until(() => document.querySelector("dialog, .knot"), null);
-  await tab.click("#trend .blank");
+  await pasteAndAddKnot(tab, lines);
   await tab.until(mapIsDrawn, true);
   await start();
   const before = await tab.run(knotX);
@@ -59,14 +55,14 @@ try {
   assert.ok((await tab.run(knotX)) > before);
   assert.deepEqual(await tab.run(readCard), running);
 
-  console.log("Stop ends it within a second");
+  console.log("Stop ends a running test within a second");
   const pressed = Date.now();
   await tab.click(button);
   await tab.until(readCard, stopped);
   assert.ok(Date.now() - pressed < 1000, `it took ${Date.now() - pressed} ms`);
   await expectNoCountEver();
 
-  console.log("so does choosing Cubic");
+  console.log("choosing Cubic ends a running test");
   await start();
   await tab.click("[aria-label='Shape of the pieces'] :last-child");
   assert.deepEqual(await tab.run(readCard), stopped);
