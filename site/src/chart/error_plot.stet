@@ -20,7 +20,7 @@ pub view ErrorPlot(x: Scale, width: F64) {
   // Rounding would fill the plot if it were all that's left, so it's drawn as zero.
   live points = List.filled_by(@errors.size, i => Point {
     x: session.study.rows[i].point.x,
-    y: if @errors[i].abs() > session.noise { @errors[i] } else { 0.0 },
+    y: if @errors[i].abs() > session.rounding { @errors[i] } else { 0.0 },
   })
 
   live reach = @points.map(point => point.y.abs()).max() else 0.0

@@ -1,6 +1,6 @@
 import ../rules/curve { Point }
 import ../rules/model { Knot, KnotId }
-import ../rules/score { is_lower }
+import ../rules/rounding { is_lower }
 import ../state/knots
 import ../state/luck
 import ../state/session
@@ -54,7 +54,7 @@ view Valleys(found: Survey, lowest: Point, x: Scale) {
 
   // Near an end the error can soar, so the plot stops a little above the levels to beat.
   top = max(max(level, lowest.y), to_beat)
-    + max(max((level - bottom) * 0.2, level * 0.03), session.noise * 100.0)
+    + max(max((level - bottom) * 0.2, level * 0.03), session.rounding * 100.0)
   plane = Plane { x, y: covering([bottom, top], 0.05, height - 4.0, 6.0) }
   level_y = plane.y.pixel(level)
 
@@ -109,7 +109,7 @@ view ProbePicker() {
 fn proposal() -> Knot? {
   found = try survey.found
   lowest = try found.lowest()
-  is_better = is_lower(lowest.y, session.shown_round.error(), session.noise)
+  is_better = is_lower(lowest.y, session.shown_round.error(), session.rounding)
   if is_better or session.selected_knot is none { found.probe.at(lowest.x) } else { none }
 }
 

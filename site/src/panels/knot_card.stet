@@ -47,7 +47,7 @@ pub view KnotCard(score: Score) {
     </header>
     <p class="reason">{reason(score)}</p>
     <Comparison score={score}/>
-    <p class="slopes">{slopes.describe(session.study, score, session.noise)}</p>
+    <p class="slopes">{slopes.describe(session.study, score, session.rounding)}</p>
     <footer>
       <label>
         "at"
@@ -102,7 +102,7 @@ view Comparison(score: Score) {
 }
 
 view ErrorBar(label: Str, error: F64, longest: F64) {
-  percent = if error > session.noise { error / longest * 100.0 } else { 0.0 }
+  percent = if error > session.rounding { error / longest * 100.0 } else { 0.0 }
 
   <div>
     <dt>{label}</dt>

@@ -96,7 +96,7 @@ view RowsTable() {
   live cells = Cells {
     withheld_error: session.shown_round.error(),
     allowance: allowance(session.study.rows, session.study.curve),
-    noise: session.noise,
+    rounding: session.rounding,
   }
 
   <data_table.Table table={@table} label="Rows" cards={false} class="rows">

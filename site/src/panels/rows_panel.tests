@@ -154,14 +154,14 @@ test "on any data, the table's figures are close to the download's" with test_ta
   tab = open_with(points)
   tab.click(["Straight", "Quadratic", "Cubic"][seed / 3])
   in_full = csv.rows(downloaded(tab), ',')[1..].map(cells => [3, 4, 6].map(i => number(cells[i])))
-  (close, noise) = (closeness(points, in_full.map(row => row[0])), rounding(points))
+  (close, slight) = (closeness(points, in_full.map(row => row[0])), rounding(points))
   shown = figures_shown(tab)
   for i, point in points {
-    allowed = min(close, max(point.y.abs() / 100.0, noise))
+    allowed = min(close, max(point.y.abs() / 100.0, slight))
     for column, wanted in in_full[i] {
       four_digits = if column == 2 { F64.from_decimal(5, magnitude(wanted) - 4) } else { 0.0 }
       expect number(shown[i][column]).is_near(wanted, max(allowed, four_digits))
-      if column > 0 and wanted.abs() < noise * 0.99 { expect number(shown[i][column]) == 0.0 }
+      if column > 0 and wanted.abs() < slight * 0.99 { expect number(shown[i][column]) == 0.0 }
     }
   }
 }

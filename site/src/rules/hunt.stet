@@ -3,7 +3,7 @@ import ./fit { Refusal }
 import ./probe { Probe, probe_for }
 import ./recipe { Recipe }
 import ./round { cross_validate }
-import ./score { lie_on_line }
+import ./rounding { lie_on_line }
 import ./split { Row }
 import ./study { Study }
 

@@ -2,6 +2,7 @@
 import ./curve { Curve }
 import ./model { Knot }
 import ./round { Round, root_mean_square }
+import ./rounding { is_lower, lie_on_line, rounding_in }
 import ./split { Row, fold_count }
 
 // Scoring takes fourth powers of the errors, which would round to zero not far below this.
@@ -33,7 +34,7 @@ pub spec fn reports(score: Score, rows: [Row], with_knot: Round, without: Round)
     and (if score.is_needless {
       changes_nothing(score)
     } else {
-      agrees_with_figures(score, rounding_noise(rows))
+      agrees_with_figures(score, rounding_in(rows))
     })
     and score.helps_fold.size == fold_count
     and every fold, helps in score.helps_fold {
@@ -50,23 +51,22 @@ pub spec fn changes_nothing(score: Score) -> Bool {
 }
 
 // A card says that its knot lowers the error, raises it, or doesn't change it.
-pub spec fn agrees_with_figures(score: Score, noise: F64) -> Bool {
+pub spec fn agrees_with_figures(score: Score, rounding: F64) -> Bool {
   (with_it, without_it) = (score.error_with, score.error_without)
   match score.verdict {
     :useful | :unclear => with_it < without_it
     :useless if score.raises_error => with_it > without_it
-    :useless if with_it < without_it => not (without_it - with_it > noise)
-    :useless if with_it > without_it => not (with_it - without_it > noise)
+    :useless if with_it < without_it => not (without_it - with_it > rounding)
+    :useless if with_it > without_it => not (with_it - without_it > rounding)
     :useless => true
   }
 }
 
 pub fn can_score(rows: [Row]) -> Bool {
-  (low, high) = ends(rows.map(row => row.point.y))
+  ys = rows.map(row => row.point.y)
+  (low, high) = (ys.min() else 0.0, ys.max() else 0.0)
   high == low or high - low >= smallest_y_range
 }
-
-fn ends(values: [F64]) -> (F64, F64) { (values.min() else 0.0, values.max() else 0.0) }
 
 pub fn judge(knot: Knot, rows: [Row], with_knot: Round, without: Round) -> Score {
   claim identical(result.knot, knot)
@@ -74,13 +74,13 @@ pub fn judge(knot: Knot, rows: [Row], with_knot: Round, without: Round) -> Score
   claim if result.verdict != :useless { with_knot.error() < without.error() }
 
   is_needless = lie_on_line(rows, without)
-  noise = if is_needless { F64.infinity() } else { rounding_noise(rows) }
+  rounding = if is_needless { F64.infinity() } else { rounding_in(rows) }
   (error_with, error_without) = (with_knot.error(), without.error())
   verdict =
-    verdict_for(is_lower(error_with, error_without, noise), beats_chance(with_knot, without))
-  raises_error = is_lower(error_without, error_with, noise)
+    verdict_for(is_lower(error_with, error_without, rounding), beats_chance(with_knot, without))
+  raises_error = is_lower(error_without, error_with, rounding)
   helps_fold = List.filled_by(fold_count, fold => {
-    is_lower(fold_error(rows, with_knot, fold), fold_error(rows, without, fold), noise)
+    is_lower(fold_error(rows, with_knot, fold), fold_error(rows, without, fold), rounding)
   })
 
   Score { knot, error_with, error_without, is_needless, verdict, raises_error, helps_fold }
@@ -92,44 +92,16 @@ table verdict_for(lowers_error: Bool, is_beyond_chance: Bool) -> Verdict {
   false | _     => :useless
 }
 
-pub fn is_lower(error: F64, other: F64, noise: F64) -> Bool {
-  error < other and other - error > noise
-}
-
-// On data that a line fits exactly, every error is rounding, and a knot mustn't get credit for
-// that.
-pub fn rounding_noise(rows: [Row]) -> F64 {
-  (low, high) = ends(rows.map(row => row.point.y))
-  (high - low) * (1e-9 + x_rounding(rows)) + max(low.abs(), high.abs()) * 1e-14
-}
-
 // How far a figure that's written down may be from the line's own, and still be close to it.
 pub fn allowance(rows: [Row], curve: Curve) -> F64 {
   fitting_error = root_mean_square(rows.map(row => row.point.y - curve.at(row.point.x)))
-  max(fitting_error / 100.0, rounding_noise(rows))
-}
-
-// A fit that has to reach a far-off x magnifies rounding without limit. But if any fold's line goes
-// through all the rows, every fold's would in exact arithmetic, and the round has no real error.
-pub fn lie_on_line(rows: [Row], round: Round) -> Bool {
-  noise = rounding_noise(rows)
-  round.curves.any(curve => rows.all(row => (row.point.y - curve.at(row.point.x)).abs() <= noise))
+  max(fitting_error / 100.0, rounding_in(rows))
 }
 
 // The page shows such a round's errors as zero.
 pub fn as_shown(rows: [Row], take round: Round) -> Round {
   if lie_on_line(rows, round) { round.errors.fill(0.0) }
   round
-}
-
-// An x such as 1700000000.01 is rounded as it's read, which moves its point off the line. This is
-// how far, as a share of the xs' range.
-fn x_rounding(rows: [Row]) -> F64 {
-  xs = rows.map(row => row.point.x)
-  (low, high) = ends(xs)
-  spacing = max(low.abs(), high.abs()) * F64.epsilon()
-  are_exact = spacing < 2.0 and xs.all(x => x == x.floor())
-  if are_exact { 0.0 } else { spacing / (high - low) }
 }
 
 // Whether the mean gain in squared error, row by row, is more than its own standard error.

@@ -3,7 +3,8 @@ import extra/undo
 import widgets/toasts
 import ../rules/fit { Refusal }
 import ../rules/model { Knot, KnotId, Model }
-import ../rules/score { as_shown, rounding_noise }
+import ../rules/rounding { rounding_in }
+import ../rules/score { as_shown }
 import ../rules/split { deal }
 import ../text/numbers { figure }
 import ./examples { Example }
@@ -36,7 +37,7 @@ pub live can_undo = @history.can_undo()
 pub live can_redo = @history.can_redo()
 pub live residuals = @study.residuals()
 pub live shown_round = as_shown(@study.rows, copy @study.round)
-pub live noise = rounding_noise(@study.rows)
+pub live rounding = rounding_in(@study.rows)
 
 fn first_workspace() -> Workspace {
   first = saves.latest() else Example.sign_ups.setup()
@@ -59,7 +60,7 @@ fn first_history(first: Setup) -> undo.History<Setup> {
 
 // An error that's only rounding is written as 0.
 pub fn error_text(error: F64) -> Text {
-  if error.abs() <= @noise { "0" } else { figure(error) }
+  if error.abs() <= @rounding { "0" } else { figure(error) }
 }
 
 pub fn select(id: KnotId?) { (@selected, @refusal) = (id, none) }

@@ -6,16 +6,15 @@ import ./numbers { figure }
 // Any two floats differ within this many digits.
 const most_digits = 17
 
-// `noise` is how much of a y counts as rounding.
-pub fn describe(study: Study, score: Score, noise: F64) -> Text {
+pub fn describe(study: Study, score: Score, rounding: F64) -> Text {
   x = score.knot.x
   [left, right] =
     study.curve.pieces.filter(piece => piece.end == x or piece.start == x) else return ""
-  (before, after) = (left.slope_at(x, noise), right.slope_at(x, noise))
+  (before, after) = (left.slope_at(x, rounding), right.slope_at(x, rounding))
 
   // Straightening the turn out would move the shorter piece by this much.
   bend = (after - before).abs() * min(left.end - left.start, right.end - right.start)
-  turns = study.model.joint_at(score.knot) == :sharp and bend > noise and not score.is_needless
+  turns = study.model.joint_at(score.knot) == :sharp and bend > rounding and not score.is_needless
   for digits in 4..=if turns { most_digits } else { 4 } {
     (from, to) = (figure(before, digits: digits), figure(after, digits: digits))
     if from != to { return "The slope turns from {from} to {to}." }

@@ -1,12 +1,12 @@
 import random
 import ../rules/curve { Point }
 import ../rules/model { Joint, Knot, Model, Shape }
-import ../rules/score { rounding_noise }
+import ../rules/rounding { rounding_in }
 import ../rules/split { deal }
 
 fn said_of(points: [Point], shape: Shape, knot: Knot) -> Text {
   study = Study(deal(points, 1), Model { shape, knots: [knot] })
-  describe(study, study.scores[0], rounding_noise(study.rows))
+  describe(study, study.scores[0], rounding_in(study.rows))
 }
 
 test "a sharp knot gets as few digits as will show its turn" (shape: Shape) {
