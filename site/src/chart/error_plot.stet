@@ -2,6 +2,7 @@ import ../rules/curve { Point }
 import ../state/luck
 import ../state/session
 import ../state/spotlight
+import ../text/display { shown_error }
 import ./axes { Grid, KnotGuides }
 import ./plane { Plane }
 import ./scale { Scale, covering }
@@ -20,7 +21,7 @@ pub view ErrorPlot(x: Scale, width: F64) {
   // Rounding would fill the plot if it were all that's left, so it's drawn as zero.
   live points = List.filled_by(@errors.size, i => Point {
     x: session.study.rows[i].point.x,
-    y: if @errors[i].abs() > session.rounding { @errors[i] } else { 0.0 },
+    y: shown_error(@errors[i], session.rounding),
   })
 
   live reach = @points.map(point => point.y.abs()).max() else 0.0

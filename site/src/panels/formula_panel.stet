@@ -17,7 +17,7 @@ action copy_text(text: Text) {
 
 pub view FormulaPanel() {
   var language = Language.math
-  live written = Formula(session.study.curve, session.study.rows, @language)
+  live written = Formula(session.study.curve, session.study.rows, session.allowance, @language)
 
   <section class="panel formula">
     <h2>"The formula"</h2>

@@ -5,7 +5,8 @@ import ../rules/model { Joint, Knot }
 import ../rules/score { Score }
 import ../state/knots
 import ../state/session
-import ../text/numbers { percent_apart }
+import ../text/display { shown_comparison }
+import ../text/numbers { figure, percent_apart }
 import ../text/slopes
 import ./luck_test { LuckTest }
 
@@ -80,12 +81,7 @@ pub view KnotCard(score: Score) {
 }
 
 view Comparison(score: Score) {
-  (with_it, without_it) = if score.is_needless {
-    (0.0, 0.0)
-  } else {
-    (session.shown_round.error(), score.error_without)
-  }
-
+  (with_it, without_it) = shown_comparison(score, session.shown_round, session.rounding)
   longest = max(with_it, without_it)
 
   <dl class="comparison">
@@ -102,11 +98,11 @@ view Comparison(score: Score) {
 }
 
 view ErrorBar(label: Str, error: F64, longest: F64) {
-  percent = if error > session.rounding { error / longest * 100.0 } else { 0.0 }
+  percent = if error > 0.0 { error / longest * 100.0 } else { 0.0 }
 
   <div>
     <dt>{label}</dt>
     <dd><span class="error-bar" style.width="{percent.round_to(1)}%"></span></dd>
-    <dd>{session.error_text(error)}</dd>
+    <dd>{figure(error)}</dd>
   </div>
 }

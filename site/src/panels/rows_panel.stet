@@ -3,7 +3,6 @@ import csv
 import fields
 import icons { Icon }
 import extra/data_table
-import ../rules/score { allowance }
 import ../state/session
 import ../text/cells { Cells }
 import ../text/numbers { exact }
@@ -95,7 +94,7 @@ view RowsTable() {
 
   live cells = Cells {
     withheld_error: session.shown_round.error(),
-    allowance: allowance(session.study.rows, session.study.curve),
+    allowance: session.allowance,
     rounding: session.rounding,
   }
 

@@ -1,4 +1,3 @@
-import ../rules/round { root_mean_square }
 import ../state/luck
 import ../state/session
 import ./knot_card { KnotCard }
@@ -16,7 +15,7 @@ pub view Scoreboard() {
       </div>
       <div>
         <dt>"Fitting error"</dt>
-        <dd class="total">{session.error_text(root_mean_square(session.residuals))}</dd>
+        <dd class="total">{session.error_text(session.fitting_error)}</dd>
         <dd>"which any knot lowers"</dd>
       </div>
     </dl>

@@ -7,12 +7,6 @@ pub data Piece { start: F64, end: F64, polynomial: Polynomial }
 
 pub fn Piece.at(self, x: F64) -> F64 { @polynomial.at(x) }
 
-// A slope that would add up to no more than `rounding` over the whole piece counts as flat.
-pub fn Piece.slope_at(self, x: F64, rounding: F64) -> F64 {
-  slope = @polynomial.around(x)[1]
-  if slope.abs() * (@end - @start) > rounding { slope } else { 0.0 }
-}
-
 // A fitted line. Its first and last pieces carry on beyond the data.
 pub data Curve { pieces: List<Piece> } where pieces.size > 0
 

@@ -1,5 +1,4 @@
 // Judges a knot by comparing two rounds on the same split, one with it and one without.
-import ./curve { Curve }
 import ./model { Knot }
 import ./round { Round, root_mean_square }
 import ./rounding { is_lower, lie_on_line, rounding_in }
@@ -90,18 +89,6 @@ table verdict_for(lowers_error: Bool, is_beyond_chance: Bool) -> Verdict {
   true  | true  => :useful
   true  | false => :unclear
   false | _     => :useless
-}
-
-// How far a figure that's written down may be from the line's own, and still be close to it.
-pub fn allowance(rows: [Row], curve: Curve) -> F64 {
-  fitting_error = root_mean_square(rows.map(row => row.point.y - curve.at(row.point.x)))
-  max(fitting_error / 100.0, rounding_in(rows))
-}
-
-// The page shows such a round's errors as zero.
-pub fn as_shown(rows: [Row], take round: Round) -> Round {
-  if lie_on_line(rows, round) { round.errors.fill(0.0) }
-  round
 }
 
 // Whether the mean gain in squared error, row by row, is more than its own standard error.

@@ -3,9 +3,10 @@ import extra/undo
 import widgets/toasts
 import ../rules/fit { Refusal }
 import ../rules/model { Knot, KnotId, Model }
+import ../rules/round { root_mean_square }
 import ../rules/rounding { rounding_in }
-import ../rules/score { as_shown }
 import ../rules/split { deal }
+import ../text/display { allowance_for, round_as_shown, shown_error }
 import ../text/numbers { figure }
 import ./examples { Example }
 import ./saves
@@ -35,9 +36,12 @@ pub live all_rows = deal(@dataset.points, @shuffle)
 pub live selected_knot: Knot? = if @selected is some(id) { @study.model.knot(id) } else { none }
 pub live can_undo = @history.can_undo()
 pub live can_redo = @history.can_redo()
+
 pub live residuals = @study.residuals()
-pub live shown_round = as_shown(@study.rows, copy @study.round)
+pub live fitting_error = root_mean_square(@residuals)
+pub live shown_round = round_as_shown(@study.rows, copy @study.round)
 pub live rounding = rounding_in(@study.rows)
+pub live allowance = allowance_for(@fitting_error, @rounding)
 
 fn first_workspace() -> Workspace {
   first = saves.latest() else Example.sign_ups.setup()
@@ -58,10 +62,7 @@ fn first_history(first: Setup) -> undo.History<Setup> {
   steps
 }
 
-// An error that's only rounding is written as 0.
-pub fn error_text(error: F64) -> Text {
-  if error.abs() <= @rounding { "0" } else { figure(error) }
-}
+pub fn error_text(error: F64) -> Text { figure(shown_error(error, @rounding)) }
 
 pub fn select(id: KnotId?) { (@selected, @refusal) = (id, none) }
 

@@ -4,7 +4,7 @@ import ../rules/curve { Point }
 import ../rules/model { Model }
 import ../rules/probe { Probe, probe_for }
 import ../rules/round { cross_validate }
-import ../rules/score { as_shown }
+import ../text/display { round_as_shown }
 import ../text/numbers { round_values }
 import ./session
 
@@ -32,7 +32,7 @@ fn choose_probe() -> Probe? {
 
 fn error_of(model: Model) -> F64? {
   round = cross_validate(session.study.rows, model) catch _ { return none }
-  as_shown(session.study.rows, round).error()
+  round_as_shown(session.study.rows, round).error()
 }
 
 fn runs_along(trial: Probe, take places: List<F64>) -> List<List<Point>> {

@@ -1,4 +1,5 @@
 // Rounds the table's fitted values and errors.
+import ./display { shown_error }
 import ./numbers { magnitude, padded, rounded }
 
 pub data Cells {
@@ -20,16 +21,12 @@ fn Cells.power_for(self, value: F64, y: F64) -> Int {
   if is_enough { usual } else { magnitude(allowed) }
 }
 
-fn Cells.beyond_rounding(self, error: F64) -> F64 {
-  if error.abs() > @rounding { error } else { 0.0 }
-}
-
 pub fn Cells.fitted(self, value: F64, y: F64) -> Text { padded(value, @power_for(value, y)) }
 
-pub fn Cells.fitting(self, error: F64, y: F64) -> Text { @fitted(@beyond_rounding(error), y) }
+pub fn Cells.fitting(self, error: F64, y: F64) -> Text { @fitted(shown_error(error, @rounding), y) }
 
 pub fn Cells.withheld(self, error: F64, y: F64) -> Text {
-  value = @beyond_rounding(error)
+  value = shown_error(error, @rounding)
   four_digits = min(magnitude(value) - 3, @usual_power())
   padded(value, max(@power_for(value, y), four_digits))
 }

@@ -1,6 +1,5 @@
 // Writes out a fitted line, to be read or to be run.
 import ../rules/curve { Curve }
-import ../rules/score { allowance }
 import ../rules/split { Row }
 import ./numbers { magnitude }
 import ./powers { Powers, Precision, in_powers }
@@ -23,10 +22,11 @@ pub type Formula {
   pub readonly is_exact: Bool,
 }
 
-pub fn Formula.new(take curve: Curve, rows: [Row], language: Language) -> Formula {
+// At each row, the formula should be within `allowance` of the curve.
+pub fn Formula.new(take curve: Curve, rows: [Row], allowance: F64, language: Language) -> Formula {
   precision = Precision {
     coarsest: rise_and_fall(curve) * F64.from_decimal(1, -language.digits),
-    allowance: allowance(rows, curve),
+    allowance,
     most_digits: language.most_digits,
   }
 

@@ -2,15 +2,20 @@ import random
 import ../rules/curve { Point }
 import ../rules/fit { fit }
 import ../rules/model { Joint, Knot, Model, Shape }
+import ../rules/round { root_mean_square }
+import ../rules/rounding { rounding_in }
 import ../rules/split { deal }
 import ../testing/calculator { calculate }
 import ../testing/samples { scatter, with_missing_timestamp }
 import ../testing/uneven { closeness, draw_uneven }
+import ./display { allowance_for }
 import ./numbers { rounded }
 import ./reading { read_pairs }
 
 fn formula_for(points: [Point], model: Model, language: Language) -> Formula {
-  Formula(fit(points, model), deal(points, 1), language)
+  (curve, rows) = (fit(points, model), deal(points, 1))
+  fitting_error = root_mean_square(points.map(point => point.y - curve.at(point.x)))
+  Formula(curve, rows, allowance_for(fitting_error, rounding_in(rows)), language)
 }
 
 // This falls by 2 up to x = 0, is 1 + x² up to 4, and then is 17 − 3(x − 4).
