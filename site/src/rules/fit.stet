@@ -1,3 +1,16 @@
+// Fits the line. Each piece is a sum of a few terms, each times a weight, and the unknowns are
+// those weights, for every piece from left to right. They're found in four steps:
+//
+// 1. Each piece gets terms that suit its own rows (basis.stet).
+// 2. Each of its rows is an equation, which asks for the piece to pass through that row. Those are
+//    boiled down to one equation for each term, with the same best answer (least_squares.stet).
+// 3. Each knot sets conditions, so that the pieces on either side join. Those leave some weights
+//    free, and give the rest as mixes of the free ones (conditions.stet).
+// 4. The equations of step 2 are rewritten in the free weights, and solved all together
+//    (least_squares.stet again).
+//
+// Those last two files know nothing of lines. To them a weight is just an unknown, and the number
+// that it's multiplied by in an equation or a condition is a multiplier.
 import ./basis { Basis }
 import ./conditions { Conditions }
 import ./curve { Curve, Piece, Point }
@@ -37,10 +50,10 @@ type Part { basis: Basis, solver: Solver }
 fn Part.new(points: [Point], degree: Size, level: F64) -> Part {
   basis = Basis(points, degree)
   var solver = Solver(degree + 1)
-  var weights = List.filled(degree + 1, 0.0)
+  var term_values = List.filled(degree + 1, 0.0)
   for point in points {
-    basis.values_at(point.x, edit weights)
-    solver.add(edit weights, point.y - level)
+    basis.values_at(point.x, edit term_values)
+    solver.add(edit term_values, point.y - level)
   }
 
   Part { basis, solver }
@@ -76,21 +89,20 @@ fn best_curve(points: [Point], model: Model) -> Curve fails Refusal {
   Curve { pieces }
 }
 
-// The unknowns are the weights of every piece's terms, from left to right. Written in powers of the
-// distance from a knot, the pieces on either side have to begin alike.
+// Written in powers of the distance from a knot, the pieces on either side have to begin alike.
 fn joins(parts: [Part], model: Model) -> Conditions {
   size = model.shape.degree + 1
   var conditions = Conditions(model.knots.sum(knot => matched(knot, model)), parts.size * size)
-  var weights = List.filled(2 * size, 0.0)
+  var multipliers = List.filled(2 * size, 0.0)
   for index, knot in model.knots {
     (before, after) = (parts[index].basis.around(knot.x), parts[index + 1].basis.around(knot.x))
     for power in 0..matched(knot, model) {
       for term in 0..size {
-        weights[term] = before[term * size + power]
-        weights[size + term] = -after[term * size + power]
+        multipliers[term] = before.coefficient(term, power)
+        multipliers[size + term] = -after.coefficient(term, power)
       }
 
-      conditions.add(index * size, weights)
+      conditions.add(index * size, multipliers)
     }
   }
 
@@ -102,19 +114,19 @@ fn matched(knot: Knot, model: Model) -> Int {
   if knot.joint == :smooth { model.shape.degree } else { 1 }
 }
 
-// Any values of the free unknowns make the pieces join, so finding the best needs no constraints.
+// Any values of the free weights make the pieces join, so finding the best needs no constraints.
 fn best_weights(parts: [Part], model: Model) -> List<F64> fails Refusal {
   size = model.shape.degree + 1
   joined = joins(parts, model).solve() else fail :uneven
   var solver = Solver(joined.free_count)
-  var weights = List.filled(joined.free_count, 0.0)
+  var multipliers = List.filled(joined.free_count, 0.0)
   for index, part in parts {
-    for term in 0..size {
-      joined.in_free_unknowns(index * size, part.solver.weights(term), edit weights)
-      solver.add(edit weights, part.solver.targets[term])
+    for equation in 0..size {
+      joined.in_free_unknowns(index * size, part.solver.multipliers(equation), edit multipliers)
+      solver.add(edit multipliers, part.solver.targets[equation])
     }
   }
 
-  free_values = solver.solve() else fail :overflow
-  List.filled_by(parts.size * size, unknown => joined.value(unknown, free_values))
+  free_weights = solver.solve() else fail :overflow
+  List.filled_by(parts.size * size, unknown => joined.value(unknown, free_weights))
 }
