@@ -42,7 +42,7 @@ pub view FormulaPanel() {
         />
       }
     </tabs.Panel>
-    if not @written.is_exact {
+    if not @written.is_close {
       <p class="warning">
         "This formula is inexact. Its terms cancel too finely for any number of digits, so it "
         "can miss the line at a far-off row. The download has every row's fitted value."

@@ -27,9 +27,15 @@ pub fn Curve.at(self, x: F64) -> F64 {
     }
   }
 
-  for piece in @pieces {
-    if x < piece.end { return piece.at(x) }
+  @pieces[@piece_index(x)].at(x)
+}
+
+// The piece that an x is in, for the line and for its formula. The claim of `at` ties this to the
+// model's own rule, which the fit and the count of points go by.
+pub fn Curve.piece_index(self, x: F64) -> Int {
+  for i, piece in @pieces {
+    if x < piece.end { return i }
   }
 
-  @pieces[@pieces.size - 1].at(x)
+  @pieces.size - 1
 }

@@ -19,7 +19,7 @@ pub type Formula {
   // One for each piece.
   expressions: List<Text>,
   // Whether it's close to the line at every row.
-  pub readonly is_exact: Bool,
+  pub readonly is_close: Bool,
 }
 
 // At each row, the formula should be within `allowance` of the curve.
@@ -31,13 +31,11 @@ pub fn Formula.new(take curve: Curve, rows: [Row], allowance: F64, language: Lan
   }
 
   var xs = List.filled(curve.pieces.size, List<F64>())
-  for row in rows {
-    xs[curve.pieces[1..].count(piece => piece.start <= row.point.x)].push(row.point.x)
-  }
+  for row in rows { xs[curve.piece_index(row.point.x)].push(row.point.x) }
 
   pieces = List.filled_by(xs.size, i => in_powers(curve.pieces[i], xs[i], precision))
   expressions = pieces.map(piece => expression(piece, language))
-  Formula { curve, language, expressions, is_exact: pieces.all(piece => piece.is_exact) }
+  Formula { curve, language, expressions, is_close: pieces.all(piece => piece.is_close) }
 }
 
 // One piece's expression, and the xs that it's for.
@@ -93,15 +91,23 @@ fn Formula.python_function(self) -> Text {
   text
 }
 
-// A flat line is given a tiny one, so that its height is written in full.
+// Where a piece's height is taken, as shares of its width. A cubic that's level at four places is
+// flat, so these catch a piece that bulges between level ends. The inner two could be anywhere near
+// the thirds, since the rise and fall only sets how many digits are tried first.
+const sample_shares = [0.0, 0.3, 0.7, 1.0]
+
+// A flat line is taken to rise by this share of its height, so that the height is written in full.
+const flat_rise = 1e-10
+
+// Roughly how far the line's highest point is above its lowest.
 fn rise_and_fall(curve: Curve) -> F64 {
   heights = curve.pieces
     .flat_map(piece => {
-      [0.0, 0.3, 0.7, 1.0].map(share => piece.at(piece.start + share * (piece.end - piece.start)))
+      sample_shares.map(share => piece.at(piece.start + share * (piece.end - piece.start)))
     })
     .sorted()
   (low, high) = (heights[0], heights[heights.size - 1])
-  if high > low { high - low } else { high.abs() * 1e-10 }
+  if high > low { high - low } else { high.abs() * flat_rise }
 }
 
 fn expression(piece: Powers, language: Language) -> Text {

@@ -68,7 +68,7 @@ test "a cubic has all three powers, in each language" {
 test "a flat line is just its height" {
   y = each(0.0, 1234.56789)
   flat = formula_for(List.filled_by(9, x => Point { x: F64(x), y }), Model { shape: :cubic }, :math)
-  expect flat.write() == "y = {y}   for all x" and flat.is_exact
+  expect flat.write() == "y = {y}   for all x" and flat.is_close
 }
 
 test "each form of the formula gives the fitted line, at any scale" (
@@ -115,7 +115,7 @@ test "however the xs are spread and however steep the trend, each form is close,
   allowed = closeness(points, points.map(point => curve.at(point.x)))
   for language in Language.all {
     written = formula_for(points, model, language)
-    if not written.is_exact {
+    if not written.is_close {
       expect may_be_beyond_floats(points, shape, allowed)
       continue
     }
@@ -130,7 +130,7 @@ test "however the xs are spread and however steep the trend, each form is close,
 test "a spreadsheet's formula needs no more digits than a spreadsheet keeps" {
   written = formula_for(with_missing_timestamp(60.0), Model { shape: :cubic }, :spreadsheet)
   numbers = written.write().replace("*", " ").words().list().filter_map(word => word.to_float())
-  expect written.is_exact and numbers.size == 3
+  expect written.is_close and numbers.size == 3
   expect numbers.all(number => number == rounded(number, magnitude(number) - 14))
 }
 
