@@ -1,8 +1,7 @@
-import storage
 import uploads
-import extra/code_view
 import widgets/dialog
 import ../rules/model { Model }
+import ../state/draft
 import ../state/session
 import ../state/setup { Setup }
 import ../text/notation { DecimalMark }
@@ -16,26 +15,10 @@ const too_long = "That's over {most_lines.with_commas()} lines or {most_bytes / 
   + "too much to refit as you drag."
 
 var is_open = false
-
-// The draft outlasts the dialog, so neither a stray click outside it nor a reload loses anything.
-live saved_draft = storage.slot<Text>("draft", "", area: :session)
-var draft = @saved_draft.value
 var keeps_knots = false
-
-// The decimal mark that was picked for the draft. Any text that replaces it starts with none.
-live pick = storage.slot<DecimalMark?>("draft-mark", none, area: :session)
-
-// The drafts that a paste or a file has replaced, with the latest last.
-var earlier_drafts: List<Text> = []
 
 // Why the latest file or paste never reached the field.
 var complaint = ""
-
-task save_draft {
-  restart on @draft
-
-  if @draft != @saved_draft.value { @saved_draft.set(@draft) }
-}
 
 pub fn show() { (@is_open, @complaint) = (true, "") }
 
@@ -46,22 +29,8 @@ pub fn show_text(text: Str) {
     return
   }
 
-  if not @draft.is_blank() and @draft != text { @earlier_drafts.push(@draft) }
-  replace_draft(text)
+  draft.replace_with(text)
   @keeps_knots = false
-}
-
-fn replace_draft(text: Str) {
-  @draft = text
-  @pick.set(none)
-}
-
-// The drafts take turns, so this loses none either.
-fn bring_back() {
-  earlier = @earlier_drafts.pop() else return
-  if not @draft.is_blank() { @earlier_drafts.insert(0, @draft) }
-  replace_draft(earlier)
-  @complaint = ""
 }
 
 pub fn hear_paste(paste: TextEvent) {
@@ -73,21 +42,12 @@ pub fn hear_paste(paste: TextEvent) {
   // The only field that takes several lines is the dialog's.
   fits_field = @is_open or paste.text.trim().lines().size == 1
   if paste.in_text_field and fits_field and not is_too_long(paste.text) {
-    if @is_open and covers_draft(paste) { @pick.set(none) }
+    if @is_open { draft.before_paste(paste) }
     return
   }
 
   paste.prevent_default()
   show_text(paste.text)
-}
-
-// A paste into the field is only an edit if some of the draft is left.
-fn covers_draft(paste: TextEvent) -> Bool {
-  (start, end) = paste.selection else return false
-
-  // The selection counts the field's bytes, and a field writes every line break as one.
-  shown = @draft.replace("\r\n", "\n")
-  start <= shown.size - shown.trim_start().size and end >= shown.trim_end().size
 }
 
 pub action show_file(files: List<File>) {
@@ -102,6 +62,11 @@ pub action show_file(files: List<File>) {
   } else {
     @complaint = "That file isn't UTF-8 text. Paste its cells instead."
   }
+}
+
+fn bring_back() {
+  draft.bring_back()
+  @complaint = ""
 }
 
 fn edit_current() {
@@ -123,7 +88,7 @@ pub view DataDialog() {
 }
 
 view DataForm() {
-  live reading = read_pairs(@draft, @pick.value)
+  live reading = read_pairs(draft.text, draft.pick)
   live dataset = Frozen.of(@reading.dataset)
   live setup = if @keeps_knots {
     Setup { dataset: @dataset, model: session.study.model, shuffle: session.shuffle }
@@ -132,13 +97,12 @@ view DataForm() {
   }
 
   // Several pastes into the field can add up to too much.
-  live problem: Text? = if is_too_long(@draft) { too_long } else { problem_with(@setup) }
+  live problem: Text? = if is_too_long(draft.text) { too_long } else { problem_with(@setup) }
 
   fn accept() {
     session.open(@setup)
-    replace_draft("")
+    draft.clear()
     (@keeps_knots, @is_open) = (false, false)
-    @earlier_drafts.clear()
   }
 
   <form on.submit={accept()} on.paste={hear_paste(event)}>
@@ -147,12 +111,10 @@ view DataForm() {
       "Paste two columns, x and then y. A first line of words names the axes. Nothing leaves this browser."
     </p>
     // The field's own way out is Escape and then Tab, but here Escape closes the dialog.
-    <code_view.CodeField
+    <draft.Field
       aria-label="Pairs of numbers"
       autofocus
-      indent=""
       on.keydown.tab.prevent={Window.focus("open-file")}
-      value={edit @draft}
       on.input={@complaint = ""}
     />
     <div class="row">
@@ -168,7 +130,7 @@ view DataForm() {
       <button
         type="button"
         class="small"
-        disabled={not @draft.is_blank()}
+        disabled={not draft.text.is_blank()}
         on.click={edit_current()}
       >
         "Edit the current data"
@@ -181,10 +143,10 @@ view DataForm() {
     <div class="findings" role="status">
       if not @complaint.is_empty() { <p class="danger">{@complaint}</p> }
       <Findings reading={@reading}/>
-      if not @draft.is_blank() and @problem is some(problem) { <p class="danger">{problem}</p> }
+      if not draft.text.is_blank() and @problem is some(problem) { <p class="danger">{problem}</p> }
     </div>
     <footer>
-      if not @earlier_drafts.is_empty() {
+      if draft.can_bring_back {
         <button type="button" class="ghost" on.click={bring_back()}>
           "Bring back earlier text"
         </button>
@@ -201,7 +163,12 @@ view MarkPicker(shown: DecimalMark) {
     <span class="muted">"Decimal mark"</span>
     <div class="segmented" role="group" aria-label="Decimal mark">
       for mark in DecimalMark.all {
-        <button type="button" class="small" aria-pressed={mark == shown} on.click={@pick.set(mark)}>
+        <button
+          type="button"
+          class="small"
+          aria-pressed={mark == shown}
+          on.click={draft.pick_mark(mark)}
+        >
           {mark.label}
         </button>
       }

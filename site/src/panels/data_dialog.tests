@@ -1,8 +1,9 @@
 import csv
 import test_tabs { BrowserTab, css, open_tab }
 import ../state/examples { Example }
-import ../testing/driver { add_knot, open_with }
+import ../testing/driver { add_knot, dialog_with, open_with }
 import ../testing/plots { are_near, drawn }
+import ../testing/readouts { dialog_says }
 import ../testing/samples { valley }
 
 with test_tabs
@@ -217,17 +218,6 @@ const sales = "1;950\n2;1.200\n3;1.350\n4;980\n5;1.100"
 const sales_warning =
   "“1.200” could be 1200 or 1.2. Pick Comma for the first, or Point for the second."
 
-fn dialog_with(text: Str) -> BrowserTab {
-  tab = open_tab("/")
-  tab.paste(css("h1"), text)
-  tab
-}
-
-// The decimal mark that the dialog shows, and then all that it says of the text.
-fn says(tab: BrowserTab) -> List<Text> {
-  tab.texts(css("[aria-label='Decimal mark'] [aria-pressed=true], .findings p"))
-}
-
 fn fitted_ys(tab: BrowserTab) -> List<Text> {
   tab.click("Use this data")
   tab.click("Download CSV")
@@ -236,34 +226,34 @@ fn fitted_ys(tab: BrowserTab) -> List<Text> {
 
 test "European thousands start on Comma, with a warning that goes once she picks" {
   tab = dialog_with(sales)
-  expect says(tab) == ["Comma", "5 rows: x from 1 to 5, y from 950 to 1350.", sales_warning]
+  expect dialog_says(tab) == ["Comma", "5 rows: x from 1 to 5, y from 950 to 1350.", sales_warning]
   tab.click("Point")
-  expect says(tab) == ["Point", "5 rows: x from 1 to 5, y from 1.1 to 980."]
+  expect dialog_says(tab) == ["Point", "5 rows: x from 1 to 5, y from 1.1 to 980."]
 }
 
 test "a pick lasts through typing and a reload, and its numbers are the ones fitted" {
   tabbed = sales.replace(";", "\t")
   tab = dialog_with(tabbed)
-  expect says(tab) == ["Point", "5 rows: x from 1 to 5, y from 1.1 to 980.", sales_warning]
+  expect dialog_says(tab) == ["Point", "5 rows: x from 1 to 5, y from 1.1 to 980.", sales_warning]
   tab.click("Comma")
   tab.type("Pairs of numbers", tabbed + "\n6\t1.400")
   tab.reload()
   tab.click("Paste data")
-  expect says(tab) == ["Comma", "6 rows: x from 1 to 6, y from 950 to 1400."]
+  expect dialog_says(tab) == ["Comma", "6 rows: x from 1 to 6, y from 950 to 1400."]
   expect fitted_ys(tab) == ["950", "1200", "1350", "980", "1100", "1400"]
 }
 
 test "the mark that reads more lines needs no warning, and the other reports what doesn't fit" {
   tab = dialog_with("1;1.200\n2;1.350\n3;980,5\n4;1.100,5")
-  expect says(tab) == [
+  expect dialog_says(tab) == [
     "Comma",
     "4 rows: x from 1 to 4, y from 980.5 to 1350.",
     "Commas inside numbers are read as decimal marks.",
   ]
   tab.paste("Cancel", "1;0.5\n2;1.25\n3;2.125\n4;3")
-  expect says(tab) == ["Point", "4 rows: x from 1 to 4, y from 0.5 to 3."]
+  expect dialog_says(tab) == ["Point", "4 rows: x from 1 to 4, y from 0.5 to 3."]
   tab.click("Comma")
-  expect says(tab)[..4] == [
+  expect dialog_says(tab)[..4] == [
     "Comma",
     "2 rows: x from 3 to 4, y from 3 to 2125.",
     "Line 1 will be left out: “0.5” isn't a number with a decimal comma.",
@@ -277,7 +267,7 @@ test "the current data is edited on Point, whatever was picked before" {
     tab.click(button)
   }
 
-  expect says(tab) == ["Point", "4 rows: x from 1 to 4, y from 1.125 to 4.875."]
+  expect dialog_says(tab) == ["Point", "4 rows: x from 1 to 4, y from 1.125 to 4.875."]
 }
 
 table Step        | replaces_text: Bool {
@@ -325,12 +315,12 @@ test "a pick holds until its text is replaced, and what the dialog shows is what
     ("Comma", ["1100", "1200", "1300", "1400"])
   }
 
-  said = says(tab).filter(line => line != too_long)
+  said = dialog_says(tab).filter(line => line != too_long)
   expect said[..2] == [mark, "4 rows: x from 1 to 4, y from {ys[0]} to {ys[3]}."]
   expect tab.has_text(css(".findings"), "“1.100” could be") == step.replaces_text
   tab.reload()
   tab.click("Paste data")
-  expect says(tab) == said
+  expect dialog_says(tab) == said
   expect fitted_ys(tab).join(" ") == ys.join(" ")
 }
 
@@ -341,13 +331,13 @@ test "a paste over a whole file drops the pick, whatever its line endings and le
   tab.click("Point")
   tab.press_in("Pairs of numbers", "ctrl+a")
   tab.paste("Pairs of numbers", sales)
-  expect says(tab) == ["Comma", "5 rows: x from 1 to 5, y from 950 to 1350.", sales_warning]
+  expect dialog_says(tab) == ["Comma", "5 rows: x from 1 to 5, y from 950 to 1350.", sales_warning]
 }
 
 test "picking the mark that was guessed ends the warning" {
   tab = dialog_with(sales)
   tab.click("Comma")
-  expect says(tab) == ["Comma", "5 rows: x from 1 to 5, y from 950 to 1350."]
+  expect dialog_says(tab) == ["Comma", "5 rows: x from 1 to 5, y from 950 to 1350."]
 }
 
 test "a first row of decimal commas with no zero in front is kept" {

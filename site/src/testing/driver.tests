@@ -5,9 +5,15 @@ import ./plots { x_axis }
 import ./readouts { luck_count }
 import ./samples { with_stray }
 
-pub fn open_with(points: [Point]) -> BrowserTab {
+// Pastes text on a new page, and leaves the data dialog open.
+pub fn dialog_with(text: Str) -> BrowserTab {
   tab = open_tab("/")
-  tab.paste(css("h1"), points.map(point => "{point.x}\t{point.y}").join("\n"))
+  tab.paste(css("h1"), text)
+  tab
+}
+
+pub fn open_with(points: [Point]) -> BrowserTab {
+  tab = dialog_with(points.map(point => "{point.x}\t{point.y}").join("\n"))
   tab.click("Use this data")
   tab
 }

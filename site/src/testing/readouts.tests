@@ -1,4 +1,4 @@
-// Reads what the cards, the table and the download say.
+// Reads what the cards, the table, the download and the data dialog say.
 import csv
 import test_tabs { BrowserTab, css }
 import ./numerals { number }
@@ -32,3 +32,8 @@ pub fn downloaded(tab: BrowserTab) -> Text {
 
 // The fitted value that the download has for a row, counting from 1.
 pub fn fitted(tab: BrowserTab, row: Int) -> F64 { number(csv.rows(downloaded(tab), ',')[row][3]) }
+
+// The decimal mark that the dialog shows, and then all that it says of the text.
+pub fn dialog_says(tab: BrowserTab) -> List<Text> {
+  tab.texts(css("[aria-label='Decimal mark'] [aria-pressed=true], .findings p"))
+}
