@@ -2,7 +2,7 @@ import uploads
 import widgets/shortcuts { Command }
 import widgets/toasts
 import widgets/tooltips
-import ./panels/data_dialog { DataDialog, hear_paste }
+import ./panels/data_dialog { DataDialog }
 import ./panels/formula_panel { FormulaPanel }
 import ./panels/masthead { Masthead }
 import ./panels/method { Method }
@@ -10,6 +10,7 @@ import ./panels/rows_panel { RowsPanel }
 import ./panels/scoreboard { Scoreboard }
 import ./panels/split_panel { SplitPanel }
 import ./panels/workbench { Workbench }
+import ./state/intake
 import ./state/session
 import ./state/workspace { Workspace }
 
@@ -45,9 +46,9 @@ fn hear_key(press: KeyEvent) {
 // The outer element hears a paste when nothing has the focus. The inner one hears any other before
 // the drop zone does.
 view Page() {
-  <div on.keydown={hear_key(event)} on.paste={hear_paste(event)}>
-    <uploads.DropZone on.files={data_dialog.show_file(value)}>
-      <div on.paste={hear_paste(event)}><Desk/><DataDialog/></div>
+  <div on.keydown={hear_key(event)} on.paste={intake.hear_paste(event)}>
+    <uploads.DropZone on.files={intake.show_file(value)}>
+      <div on.paste={intake.hear_paste(event)}><Desk/><DataDialog/></div>
     </uploads.DropZone>
     <toasts.ToastList/>
     <tooltips.Tooltips/>

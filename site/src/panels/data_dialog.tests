@@ -315,7 +315,7 @@ test "a pick holds until its text is replaced, and what the dialog shows is what
     ("Comma", ["1100", "1200", "1300", "1400"])
   }
 
-  said = dialog_says(tab).filter(line => line != too_long)
+  said = dialog_says(tab).filter(line => line != intake.too_long)
   expect said[..2] == [mark, "4 rows: x from 1 to 4, y from {ys[0]} to {ys[3]}."]
   expect tab.has_text(css(".findings"), "“1.100” could be") == step.replaces_text
   tab.reload()

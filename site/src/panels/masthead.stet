@@ -1,8 +1,8 @@
 import icons { Icon }
 import widgets/menus
 import ../state/examples { Example }
+import ../state/intake
 import ../state/session
-import ./data_dialog
 
 pub view Masthead() {
   <header class="masthead">
@@ -35,7 +35,7 @@ pub view Masthead() {
           <menus.MenuItem on.click={session.open(example.setup())}>{example.label}</menus.MenuItem>
         }
       </menus.Menu>
-      <button class="primary" on.click={data_dialog.show()}>
+      <button class="primary" on.click={intake.show()}>
         <Icon name={icons.clipboard_paste}/>"Paste data"
       </button>
     </div>
