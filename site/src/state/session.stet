@@ -1,6 +1,5 @@
 // The study that's on the page, and the only ways in which it changes.
 import extra/undo
-import widgets/toasts
 import ../rules/fit { Refusal }
 import ../rules/model { Knot, KnotId, Model }
 import ../rules/round { root_mean_square }
@@ -44,15 +43,8 @@ pub live rounding = rounding_in(@study.rows)
 pub live allowance = allowance_for(@fitting_error, @rounding)
 
 fn first_workspace() -> Workspace {
-  first = saves.latest() else Example.sign_ups.setup()
+  first = saves.opened?.setup else Example.sign_ups.setup()
   Workspace(first) catch _ { panic("the first setup was refused") }
-}
-
-task tell_of_simpler_line {
-  if saves.was_simplified(@workspace.settled) {
-    notice = "The saved line is too extreme to fit, so its rows have opened with a simpler one."
-    toasts.show(notice, kind: :warning, duration: 0s)
-  }
 }
 
 // If the page is reloaded on an example, Undo still leads back to the pasted data.

@@ -43,16 +43,20 @@ pub proof fn ignored_ys_have_no_effect(setup: Setup, other: Setup) {
   }
 }
 
+pub data Reopened { setup: Setup, is_simplified: Bool }
+
 // An earlier version may have saved a line that's now too extreme to fit. Its rows then open with
 // straight pieces, and if need be without the knots.
-pub fn Setup.reopened(self) -> Setup? {
-  claim if result is some(opened) { identical(opened, Setup { ..self, model: opened.model }) }
+pub fn Setup.reopened(self) -> Reopened? {
+  claim if result is some(opened) {
+    identical(opened.setup, Setup { ..self, model: opened.setup.model })
+  }
 
-  refused = @refusal() else return self
+  refused = @refusal() else return Reopened { setup: self, is_simplified: false }
   if refused is not (:overflow | :uneven) { return none }
   for model in [Model { ..@model, shape: :straight }, Model { shape: :straight }] {
     simpler = Setup { ..self, model }
-    if simpler.refusal() is none { return simpler }
+    if simpler.refusal() is none { return Reopened { setup: simpler, is_simplified: true } }
   }
 
   none

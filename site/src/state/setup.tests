@@ -58,5 +58,7 @@ test "a save that overflows even with straight pieces reopens without its knots"
 
   saved = setup_of(points + [Point { x: -1e60, y: 0.0 }], corners_at([1e-58]), 1, [])
   expect saved.refusal() == :overflow
-  expect saved.reopened() == Setup { ..saved, model: Model { shape: :straight } }
+  simpler = Setup { ..saved, model: Model { shape: :straight } }
+  expect saved.reopened() == Reopened { setup: simpler, is_simplified: true }
+  expect simpler.reopened() == Reopened { setup: simpler, is_simplified: false }
 }
