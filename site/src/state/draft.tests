@@ -122,7 +122,7 @@ test "a pick holds until its text is replaced, and what the dialog shows is what
     }
     :paste_beside => tab.paste("Cancel", four_lines)
     :drop_a_file => {
-      tab.add_file("sales.tsv", "four_lines/plain", four_lines.bytes)
+      tab.add_file("sales.tsv", "text/plain", four_lines.bytes)
       tab.drop_files(css("dialog h2"), ["sales.tsv"])
     }
     :bring_back => tab.click("Bring back earlier text")
