@@ -1,6 +1,4 @@
 import icons { Icon }
-import widgets/toasts
-import ../text/refusals { explain }
 import ../rules/model { Joint, Knot }
 import ../rules/score { Score }
 import ../state/knots
@@ -18,12 +16,6 @@ fn reason(score: Score) -> Text {
     :useless if score.raises_error => "It raises the withheld error by {change}."
     :useless => "It doesn't change the withheld error."
   }
-}
-
-// The chart shows a refusal, but it may be scrolled out of sight by the time that a card or the
-// table is used.
-pub fn repeat_refusal() {
-  if session.refusal is some(refusal) { toasts.show(explain(refusal), kind: :error) }
 }
 
 pub view KnotCard(score: Score) {
@@ -57,7 +49,7 @@ pub view KnotCard(score: Score) {
           value={@knot.x}
           on.change={
             knots.place(Knot { ..@knot, x: value })
-            repeat_refusal()
+            session.repeat_refusal()
           }
         />
       </label>
@@ -68,7 +60,7 @@ pub view KnotCard(score: Score) {
             aria-pressed={session.study.model.joint_at(@knot) == joint}
             on.click={
               knots.set_joint(@knot, joint)
-              repeat_refusal()
+              session.repeat_refusal()
             }
           >
             {joint.label}

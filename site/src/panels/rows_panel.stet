@@ -3,10 +3,10 @@ import csv
 import fields
 import icons { Icon }
 import extra/data_table
+import ../rules/split { Row, positions_in_use }
 import ../state/session
 import ../text/cells { Cells }
 import ../text/numbers { exact }
-import ./knot_card { repeat_refusal }
 
 // An ignored row has no fitted value and no errors.
 data Entry {
@@ -23,25 +23,22 @@ Entry is fields.Fields
 Entry is csv.Csv
 
 fn entries() -> List<Entry> {
-  (curve, ignored, withheld_errors) =
-    (session.study.curve, session.ignored, session.shown_round.errors)
-  var found = List<Entry>(), used = 0
-  for i, row in session.all_rows {
-    point = row.point
-    var entry = Entry { row: i + 1, x: point.x, y: point.y, fold: row.fold + 1 }
-    if not ignored.has(i) {
-      fitted = curve.at(point.x)
-      entry = Entry {
-        ..entry,
-        fitted,
-        fitting_error: point.y - fitted,
-        withheld_error: withheld_errors[used],
-      }
+  (rows, curve, withheld_errors) =
+    (session.all_rows, session.study.curve, session.shown_round.errors)
+  var found = List.filled_by(rows.size, position => {
+    Row { point, fold } = rows[position]
+    Entry { row: position + 1, x: point.x, y: point.y, fold: fold + 1 }
+  })
 
-      used += 1
+  for i, position in positions_in_use(rows.size, session.ignored) {
+    entry = found[position]
+    fitted = curve.at(entry.x)
+    found[position] = Entry {
+      ..entry,
+      fitted,
+      fitting_error: entry.y - fitted,
+      withheld_error: withheld_errors[i],
     }
-
-    found.push(entry)
   }
 
   found
@@ -124,7 +121,7 @@ view IgnoreBox(row: Int) {
     checked={session.ignored.has(row - 1)}
     on.change={
       session.set_ignored(row - 1, checked)
-      repeat_refusal()
+      session.repeat_refusal()
     }
   />
 }

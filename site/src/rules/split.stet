@@ -49,12 +49,19 @@ pub fn in_use(rows: [Row], ignored: Set<Int>) -> List<Row> {
     range_list(0, rows.size).filter(i => not ignored.has(i)).map(i => rows[i]),
   )
 
-  var used = List<Row>()
-  for i, row in rows {
-    if not ignored.has(i) { used.push(row) }
+  positions_in_use(rows.size, ignored).map(position => rows[position])
+}
+
+// Where each of those rows is among all `count` of them.
+pub fn positions_in_use(count: Size, ignored: Set<Int>) -> List<Int> {
+  claim identical(result, range_list(0, count).filter(i => not ignored.has(i)))
+
+  var positions = List<Int>()
+  for position in 0..count {
+    if not ignored.has(position) { positions.push(position) }
   }
 
-  used
+  positions
 }
 
 // The points that are left to fit while one fold is withheld.

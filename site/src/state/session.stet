@@ -1,12 +1,13 @@
 // The study that's on the page, and the only ways in which it changes.
 import extra/undo
+import widgets/toasts
 import ../rules/fit { Refusal }
 import ../rules/model { Knot, KnotId, Model }
 import ../rules/round { root_mean_square }
 import ../rules/rounding { rounding_in }
-import ../rules/split { deal }
 import ../text/display { allowance_for, round_as_shown, shown_error }
 import ../text/numbers { figure }
+import ../text/refusals { explain }
 import ./examples { Example }
 import ./saves
 import ./setup { Setup }
@@ -30,8 +31,11 @@ pub live story = @workspace.settled.story
 pub live shuffle = @workspace.settled.shuffle
 pub live ignored = @workspace.settled.ignored
 
-// The study has only those of these that aren't ignored.
-pub live all_rows = deal(@dataset.points, @shuffle)
+// The study has only those of these rows that aren't ignored. They follow the split alone, so that
+// moving a knot doesn't deal them again.
+live split = @workspace.settled.split()
+pub live all_rows = @split.rows()
+
 pub live selected_knot: Knot? = if @selected is some(id) { @study.model.knot(id) } else { none }
 pub live can_undo = @history.can_undo()
 pub live can_redo = @history.can_redo()
@@ -55,6 +59,12 @@ fn first_history(first: Setup) -> undo.History<Setup> {
 }
 
 pub fn error_text(error: F64) -> Text { figure(shown_error(error, @rounding)) }
+
+// The chart shows a refusal, but it may be scrolled out of sight by the time that a card or the
+// table is used.
+pub fn repeat_refusal() {
+  if @refusal is some(refusal) { toasts.show(explain(refusal), kind: :error) }
+}
 
 pub fn select(id: KnotId?) { (@selected, @refusal) = (id, none) }
 

@@ -21,8 +21,15 @@ pub Setup is Json
 
 pub fn Setup.is_example(self) -> Bool { not @story.is_empty() }
 
+// The part of a setup that the folds depend on.
+pub data Split { dataset: Frozen<Dataset>, shuffle: Int }
+
+pub fn Setup.split(self) -> Split { Split { dataset: @dataset, shuffle: @shuffle } }
+
 // The ignored rows are dealt too, so that ignoring one moves no other to a new fold.
-pub fn Setup.rows(self) -> List<Row> { deal(@dataset.points, @shuffle) }
+pub fn Split.rows(self) -> List<Row> { deal(@dataset.points, @shuffle) }
+
+pub fn Setup.rows(self) -> List<Row> { @split().rows() }
 
 pub fn Setup.study(self) -> Study fails Refusal { Study(in_use(@rows(), @ignored), @model) }
 
