@@ -1,8 +1,11 @@
 import test_tabs { css, open_tab, wait }
 import ./rules/curve { Point }
 import ./state/examples { Example }
-import ./testing/driver { add_knot, add_offered_knot, hold, move_knot, open_with }
+import ./testing/driver {
+  add_knot, add_offered_knot, dialog_with, hold, move_knot, open_with, test_luck,
+}
 import ./testing/plots { are_near, drawn, knot_x, x_axis }
+import ./testing/readouts { card }
 import ./testing/samples { noisy_valley }
 import ./testing/textbook { predict }
 
@@ -27,6 +30,22 @@ test "once the example's first knot is on the true corner, its second isn't earn
   expect tab.texts(css(".verdict")) == ["Useful", "Not earned"]
   tab.click("Reveal the truth")
   expect tab.is_visible("The true trend has one corner, at week 44. Any other bend is noise.")
+}
+
+test "the example in README.md runs as it's shown" {
+  set_time_limit(120s)
+  tab = dialog_with(
+    "Month,Sales\n1,10\n2,14\n3,17\n4,22\n5,25\n6,30\n7,33\n8,32\n9,30\n10,29\n11,26\n12,25"
+  )
+  tab.click("Use this data")
+  add_knot(tab, 6.8)
+  move_knot(tab, "A", 7.0)
+  expect card(tab) == ["Useful", "Without it 5.555", "With it 0.5889"]
+  expect tab.is_visible("It lowers the withheld error by 89.4%.")
+  expect test_luck(tab, "A") == 0 and card(tab)[0] == "Useful"
+  tab.click("Copy")
+  expect tab.copied()
+    == "y = 9.83 + 3.9305(x − 1)   for x < 7\ny = 33.413 − 1.6945(x − 7)   for x ≥ 7"
 }
 
 test "five thousand rows can be pasted and dragged through" {
